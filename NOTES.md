@@ -1,0 +1,25 @@
+# Notes
+
+## Open questions
+SPEC.md is silent on these. Each says what was decided for now.
+
+- **Which layout is best?** The one whose discounted prices add up to the most. The agency might
+  prefer the most farms, or the most power.
+- **How much wind does a farm take?** A share that the agency sets, which fades evenly with
+  distance. It's a rule that a bidder can check by hand, and not a model of the air.
+- **Is every step's discount the same?** Yes. A developer states one discount for each plot, and it
+  applies to each whole step of lost wind.
+- **Does a developer's own farm earn it a discount?** Yes, since it too is "actually awarded upwind".
+- **Who counts as one developer?** One account that the agency has admitted to the auction. If
+  anyone could bid, a second account would get around the limit.
+- **Can the agency correct a mistake?** No. It can't edit or cancel an auction, or take back an
+  admission, since bidders rely on those.
+
+## Rules that must always hold
+1. A winner pays exactly its bid, less its stated discounts for the farms actually awarded upwind.
+2. No plot is awarded if its discounted price is below the reserve.
+3. No developer receives more plots than the published limit.
+4. No other layout that keeps those rules would have raised more.
+5. Nobody else sees my bid, not even the agency, apart from the offers that win.
+6. Only I can change my bid, and only before closing.
+7. Published terms and awards never change.
