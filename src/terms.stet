@@ -1,0 +1,17 @@
+// What the agency publishes before anyone bids.
+import json { Json }
+
+pub type Amount = Decimal(2)
+pub type Money = Amount where 0 <= it <= 1_000_000_000_000
+
+pub type Title = Text where 1 <= it.size <= 200
+pub type PlotLimit = Int where it >= 1
+
+pub data Terms {
+  title: Title,
+  closes_at: Moment,
+  reserve: Money,         // The least that a plot is awarded for, after its discount.
+  plot_limit: PlotLimit,  // The most plots that one developer may receive.
+}
+
+pub Terms is Json
