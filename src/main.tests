@@ -19,7 +19,16 @@ fn log_in(name: Str) -> TestClient {
 
 const outer_bank = `
   {
-    "title": "Outer Bank", "closes_at": "2027-03-01T10:00:00Z", "reserve": 50, "plot_limit": 2
+    "title": "Outer Bank", "closes_at": "2027-03-01T10:00:00Z", "reserve": 50, "plot_limit": 2,
+    "site": {
+      "plots": [
+        {"name": "west", "east": 0, "north": 0},
+        {"name": "middle", "east": 1000, "north": 0},
+        {"name": "east", "east": 2000, "north": 0}
+      ],
+      "wind_from": {"w": 100},
+      "wake": {"loss_percent": 20, "reach": 2500}
+    }
   }
   `
 
@@ -44,10 +53,36 @@ test "terms that make no sense are refused" with scenarios {
       (`"reserve": 50`, `"reserve": -1`),
       (`"reserve": 50`, `"reserve": 50.001`),
       (`"plot_limit": 2`, `"plot_limit": 0`),
+      (`"w": 100`, `"w": 99.99`),
+      (`"w": 100`, `"w": 100, "nnw": 5`),
+      (`"name": "middle"`, `"name": "west"`),
+      (`"east": 1000`, `"east": 0`),
+      (`"reach": 2500`, `"reach": 0`),
     ]
     for (right, wrong) in mistakes {
       expect agency.post("/auctions", outer_bank.replace(right, wrong)).status() == 400
     }
+  })
+}
+
+test "anyone can see the terms, and what each farm would take from each plot" with scenarios {
+  with_server(() => {
+    auction = anonymous().get(announce(log_in("agency")))
+    expect auction.json_at("terms.reserve") == "50.00" and auction.int_at("shadows.size") == 3
+    expect auction.json_at("shadows.0")
+      == `{"plot":"middle","upwind_plot":"west","lost_percent":12.00}`
+    expect anonymous().get("/auctions/unknown").status() == 404
+  })
+}
+
+test "auctions are listed in pages, newest first" with scenarios {
+  with_server(() => {
+    agency = log_in("agency")
+    (older, newer) = (announce(agency), announce(agency))
+    first = anonymous().get("/auctions?limit=1")
+    second = anonymous().get("/auctions?limit=1&from={first.text_at("next")}")
+    expect "/auctions/{first.text_at("auctions.0.id")}" == newer
+    expect "/auctions/{second.text_at("auctions.0.id")}" == older
   })
 }
 
@@ -60,7 +95,12 @@ fn set_up_developer(name: Str) -> Customer {
 
 test "each route keeps developers apart" with scenarios {
   set_time_limit(5m)
-  access_test.run(with_server, set_up_developer)
+
+  // Auctions are public.
+  access_test.run(with_server, set_up_developer, [
+    :shared("GET /auctions"),
+    :shared("GET /auctions/:id"),
+  ])
 }
 
 test "no sequence of requests breaks a rule" (seed: request_search.Seed) with scenarios {

@@ -1,5 +1,6 @@
 // What the agency publishes before anyone bids.
 import json { Json }
+import ./wind { Site }
 
 pub type Amount = Decimal(2)
 pub type Money = Amount where 0 <= it <= 1_000_000_000_000
@@ -10,6 +11,7 @@ pub type PlotLimit = Int where it >= 1
 pub data Terms {
   title: Title,
   closes_at: Moment,
+  site: Site,
   reserve: Money,         // The least that a plot is awarded for, after its discount.
   plot_limit: PlotLimit,  // The most plots that one developer may receive.
 }

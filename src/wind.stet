@@ -1,0 +1,95 @@
+// The map of plots, and how much wind a farm on one plot takes from another.
+import json { Json }
+
+pub type Percentage = Decimal(2)
+pub type Percent = Percentage where 0 <= it <= 100
+
+// Closing compares every layout, so each extra plot would double its work.
+pub const max_plots = 16
+
+const max_meters = 10_000_000  // Enough for UTM coordinates.
+
+pub type Coordinate = Int where -max_meters <= it <= max_meters
+pub type Reach = Int where 1 <= it <= max_meters
+pub type PlotName = Text where 1 <= it.size <= 80
+
+// The position is that of the plot's center, in meters from any fixed point.
+pub data Plot { name: PlotName, east: Coordinate, north: Coordinate }
+
+// The share of the time that the wind blows from each direction.
+pub data Rose {
+  n: Percent = 0,
+  ne: Percent = 0,
+  e: Percent = 0,
+  se: Percent = 0,
+  s: Percent = 0,
+  sw: Percent = 0,
+  w: Percent = 0,
+  nw: Percent = 0,
+} where n + ne + e + se + s + sw + w + nw == 100, "must add up to 100"
+
+// A farm takes `loss_percent` of the wind just behind it, fading evenly to nothing at `reach`
+// meters.
+pub data Wake { loss_percent: Percent, reach: Reach }
+
+pub type Plots = List<Plot>
+  where 1 <= it.size <= max_plots and are_distinct(it),
+    "must be 1 to 16 plots, each with its own name and position"
+
+pub data Site { plots: Plots, wind_from: Rose, wake: Wake }
+pub Site is Json
+
+fn are_distinct(plots: [Plot]) -> Bool {
+  plots.all(a => {
+    plots.count(b => a.name == b.name or (a.east, a.north) == (b.east, b.north)) == 1
+  })
+}
+
+// Returns how often the wind blows from the compass point that's nearest to this bearing.
+fn Rose.share_from(self, east: Int, north: Int) -> Percent {
+  // A bearing is within 22.5° of an axis if short / long < tan 22.5°, which is √2 - 1. That's
+  // irrational, so no bearing is ever halfway between two points.
+  (short, long) = (min(east.abs(), north.abs()), max(east.abs(), north.abs()))
+  is_diagonal = (short + long) * (short + long) > 2 * long * long
+
+  if is_diagonal and north > 0 {
+    if east > 0 { @ne } else { @nw }
+  } else if is_diagonal {
+    if east > 0 { @se } else { @sw }
+  } else if long == north.abs() {
+    if north > 0 { @n } else { @s }
+  } else {
+    if east > 0 { @e } else { @w }
+  }
+}
+
+// Returns the share of all its wind that `plot` loses to a farm on `farm`, rounded down.
+pub fn Site.loss(self, plot: Plot, farm: Plot) -> Percent {
+  claim result <= @wake.loss_percent
+  claim if plot == farm { result == 0 }
+
+  (east, north) = (farm.east - plot.east, farm.north - plot.north)
+  distance = (east * east + north * north).isqrt()
+  if distance == 0 or distance >= @wake.reach { return 0 }
+
+  at_full_strength = @wind_from.share_from(east, north).units * @wake.loss_percent.units
+  faded = at_full_strength * (@wake.reach - distance) / @wake.reach
+  Percentage.units(faded / Percentage(100).units)
+}
+
+pub data Shadow is Json { plot: PlotName, upwind_plot: PlotName, lost_percent: Percent }
+
+// Lists each pair of plots in which a farm on one would take wind from the other.
+pub fn Site.shadows(self) -> List<Shadow> {
+  var shadows = List<Shadow>()
+  for plot in @plots {
+    for farm in @plots {
+      lost_percent = @loss(plot, farm)
+      if lost_percent > 0 {
+        shadows.push(Shadow { plot: plot.name, upwind_plot: farm.name, lost_percent })
+      }
+    }
+  }
+
+  shadows
+}
