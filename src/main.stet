@@ -10,11 +10,13 @@ import server/members
 import server/saved_state
 import ./accounts
 import ./auctions
+import ./bidders
 import ./state { agency_role, database }
 
 fn add_routes(edit router: http.Router<Text>) {
   accounts.add_routes(edit router)
   auctions.add_routes(edit router)
+  bidders.add_routes(edit router)
   router.health("/healthz", () => true)
 }
 

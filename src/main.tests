@@ -2,7 +2,7 @@
 // 09:00 on 2027-03-01.
 import server/access_test { Customer }
 import server/request_search
-import server/scenarios { TestClient, anonymous, as_user }
+import server/scenarios { TestClient, anonymous, as_user, wait }
 
 fn with_server(scene: fn()) {
   scenarios.run(main, settings: ["AGENCY_NAME=agency", "AGENCY_PASSWORD=agency password"], scene)
@@ -86,11 +86,49 @@ test "auctions are listed in pages, newest first" with scenarios {
   })
 }
 
+test "the agency admits developers, and only it sees who they are" with scenarios {
+  with_server(() => {
+    (agency, ann) = (log_in("agency"), sign_up("ann"))
+    auction = announce(agency)
+    expect ann.put("{auction}/bidders/ann", "").status() == 403
+    expect agency.put("{auction}/bidders/nobody", "").status() == 404
+    expect agency.put("{auction}/bidders/agency", "").text_at("error") == "not_a_developer"
+    for name in ["ann", "ANN"] {
+      expect agency.put("{auction}/bidders/{name}", "").status() == 204
+    }
+
+    expect agency.get("{auction}/bidders").json_at("bidders") == `["ann"]`
+    expect ann.get("{auction}/bidders").status() == 403
+
+    wait(1h)
+    expect agency.put("{auction}/bidders/ann", "").text_at("error") == "closed"
+  })
+}
+
+test "an auction admits at most 100 bidders" with scenarios {
+  with_server(() => {
+    agency = log_in("agency")
+    auction = announce(agency)
+    for number in 1..=101 {
+      _ = sign_up("firm{number}")
+      status = agency.put("{auction}/bidders/firm{number}", "").status()
+      expect status == if number <= 100 { 204 } else { 409 }
+    }
+
+    expect agency.get("{auction}/bidders").int_at("bidders.size") == 100
+  })
+}
+
 // The tests below find each route by themselves, starting from this developer.
 fn set_up_developer(name: Str) -> Customer {
   (agency, developer) = (log_in("agency"), sign_up(name))
-  _ = announce(agency)
-  Customer { people: [developer], staff: [agency], staff_only: ["POST /auctions"] }
+  auction = announce(agency)
+  _ = agency.put("{auction}/bidders/{name}", "")
+  Customer {
+    people: [developer],
+    staff: [agency],
+    staff_only: ["POST /auctions", "/auctions/:id/bidders/*"],
+  }
 }
 
 test "each route keeps developers apart" with scenarios {

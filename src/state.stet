@@ -1,4 +1,5 @@
 // The stored data, and the rules that every change to it follows.
+import error
 import server/saved_state { Tx }
 import server/store
 import ./terms { Terms }
@@ -8,10 +9,33 @@ pub const agency_role = 1
 
 pub data Auction { terms: Terms }
 
-pub type State { pub auctions: store.Table<Text, Auction> = store.Table() }
+pub fn Auction.is_open(self, now: Moment) -> Bool { now < @terms.closes_at }
+
+// A developer whom the agency has admitted to an auction.
+pub data Bidder { name: Text }
+
+pub type State {
+  pub auctions: store.Table<Text, Auction> = store.Table(),
+  pub bidders: store.Table<(Text, Text), Bidder> = store.Table(),  // by auction and member
+}
+
 pub State is store.Tables
 
 pub const database = saved_state.Database<State>.new()
+
+fn State.is_open(self, id: Str, now: Moment) -> Bool {
+  @auctions.get(id) is some(auction) and auction.is_open(now)
+}
+
+// Fails with 404 if there's no such auction, and with 409 if it has closed.
+pub fn State.open_auction(self, id: Str, now: Moment) -> Auction {
+  auction = error.found(@auctions.get(id))
+  if not auction.is_open(now) {
+    fail error.conflict("this auction has closed", code: "closed")
+  }
+
+  auction
+}
 
 pub State is saved_state.Stored {
   keeps_members = true
@@ -19,7 +43,7 @@ pub State is saved_state.Stored {
   fn rules(before: State, after: State, edit tx: Tx) {
     // A new table won't compile until it's listed here. Give it a rule, and test that in
     // state.tests.
-    State { auctions } = after
+    State { auctions, bidders } = after
 
     by_agency = auctions.all_changes(before.auctions, (_, earlier, _) => {
       earlier is not none or tx.role >= agency_role
@@ -32,5 +56,11 @@ pub State is saved_state.Stored {
     })
 
     tx.guard_rule("published terms never change", same_terms)
+
+    admitted_in_time = bidders.all_changes(before.bidders, ((id, _), _, later) => {
+      later is not none and tx.role >= agency_role and before.is_open(id, tx.now)
+    })
+
+    tx.guard_rule("only the agency admits a bidder, before closing and for good", admitted_in_time)
   }
 }

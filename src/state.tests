@@ -2,10 +2,15 @@
 // would notice if a rule were weakened or removed.
 import ./samples { sample_terms }
 
-// Returns whether the rules let this user make this edit.
-fn is_allowed(before: State, user_id: Str, make_edit: fn(edit State)) -> Bool {
+// Returns whether the rules let this user make this edit. The sample auction closes after an hour.
+fn is_allowed(
+  before: State,
+  user_id: Str,
+  make_edit: fn(edit State),
+  elapsed: Duration = 0s,
+) -> Bool {
   role = if user_id == "agency" { agency_role } else { 0 }
-  var after = copy before, tx = saved_state.fake_tx(user_id, Moment.epoch(), role)
+  var after = copy before, tx = saved_state.fake_tx(user_id, Moment.epoch() + elapsed, role)
   make_edit(edit after)
   saved_state.run_rules(before, after, edit tx)
   tx.broken_rule is none
@@ -31,4 +36,24 @@ test "published terms never change" {
   expect not is_allowed(announced(), "agency", state => {
     _ = state.auctions.update("bank", auction => { auction.terms.reserve = 1 })
   })
+}
+
+fn admit_ann(edit state: State) { state.bidders.put(("bank", "ann"), Bidder { name: "Ann" }) }
+
+fn with_ann_admitted() -> State {
+  var state = announced()
+  admit_ann(edit state)
+  state
+}
+
+test "only the agency admits a bidder, before closing and for good" {
+  expect is_allowed(announced(), "agency", admit_ann)
+  expect not is_allowed(announced(), "ann", admit_ann)
+  expect not is_allowed(announced(), "agency", admit_ann, elapsed: 1h)
+  expect not is_allowed(State {}, "agency", admit_ann)
+  expect not is_allowed(
+    with_ann_admitted(),
+    "agency",
+    state => state.bidders.remove(("bank", "ann")),
+  )
 }

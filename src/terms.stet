@@ -2,6 +2,9 @@
 import json { Json }
 import ./wind { Site }
 
+// This bounds the work of closing an auction.
+pub const max_bidders = 100
+
 pub type Amount = Decimal(2)
 pub type Money = Amount where 0 <= it <= 1_000_000_000_000
 

@@ -1,0 +1,39 @@
+// The routes by which the agency admits developers to an auction. Anyone can sign up, so this is
+// what keeps a developer from using a second account to get around the plot limit.
+import error
+import json { Json }
+import server/http { Request, Response, Staff }
+import server/verbs { Verbs }
+import ./state { Bidder, agency_role, database }
+import ./terms { max_bidders }
+
+pub fn add_routes(edit router: http.Router<Text>) {
+  router.write("PUT /auctions/:id/bidders/:name", admit)
+  router.read("GET /auctions/:id/bidders", list)
+}
+
+fn admit(agency: Staff<Text>, request: Request, id: Str, name: Str) -> Response {
+  database.write(request, agency, (state, tx) => {
+    _ = state.open_auction(id, tx.now)
+    developer = error.found(tx.members.by_name(name))
+    if developer.role >= agency_role {
+      fail error.conflict("the agency can't bid", code: "not_a_developer")
+    }
+
+    state.bidders.put((id, developer.id), Bidder { name: developer.name })
+    if state.bidders.count_under(id) > max_bidders {
+      fail error.conflict("this auction has no room for another bidder", code: "too_many_bidders")
+    }
+
+    http.empty(204)
+  })
+}
+
+data BiddersResponse is Json { bidders: List<Text> }
+
+fn list(_: Staff<Text>, request: Request, id: Str) -> BiddersResponse {
+  database.read(request, state => {
+    _ = error.found(state.auctions.get(id))
+    BiddersResponse { bidders: state.bidders.all().under(id).values().map(bidder => bidder.name) }
+  })
+}
