@@ -7,16 +7,23 @@ import server/auth
 import server/config
 import server/http
 import server/members
+import server/private_rows
 import server/saved_state
+import ./access
 import ./accounts
 import ./auctions
 import ./bidders
+import ./bids
 import ./state { agency_role, database }
+
+// No other code can look inside a sealed bid.
+claim never uses private_rows.read_as except [access.own_bid]
 
 fn add_routes(edit router: http.Router<Text>) {
   accounts.add_routes(edit router)
   auctions.add_routes(edit router)
   bidders.add_routes(edit router)
+  bids.add_routes(edit router)
   router.health("/healthz", () => true)
 }
 

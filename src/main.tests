@@ -1,8 +1,12 @@
 // These tests run the real server on a simulated network, disk and clock. Each begins just after
 // 09:00 on 2027-03-01.
+import json
 import server/access_test { Customer }
 import server/request_search
-import server/scenarios { TestClient, anonymous, as_user, wait }
+import server/scenarios { Reply, TestClient, anonymous, as_user, wait }
+import server/two_worlds
+import ./pricing { Offer }
+import ./samples { offer }
 
 fn with_server(scene: fn()) {
   scenarios.run(main, settings: ["AGENCY_NAME=agency", "AGENCY_PASSWORD=agency password"], scene)
@@ -35,6 +39,16 @@ const outer_bank = `
 // Announces an auction, and returns its path.
 fn announce(agency: TestClient) -> Text {
   "/auctions/{agency.post("/auctions", outer_bank).text_at("id")}"
+}
+
+fn admit(agency: TestClient, auction: Str, name: Str) -> TestClient {
+  developer = sign_up(name)
+  expect agency.put("{auction}/bidders/{name}", "").status() == 204
+  developer
+}
+
+fn bid(developer: TestClient, auction: Str, offers: List<Offer>) -> Reply {
+  developer.put("{auction}/bid", json.object().put("offers", offers).finish())
 }
 
 test "only the agency can announce an auction" with scenarios {
@@ -119,11 +133,59 @@ test "an auction admits at most 100 bidders" with scenarios {
   })
 }
 
+test "a developer can replace or withdraw its bid until closing" with scenarios {
+  with_server(() => {
+    agency = log_in("agency")
+    auction = announce(agency)
+    ann = admit(agency, auction, "ann")
+    expect bid(ann, auction, [offer("west", 100, 5)]).status() == 204
+    expect ann.delete("{auction}/bid").status() == 204
+    expect ann.get("{auction}/bid").status() == 404
+    expect ann.delete("{auction}/bid").status() == 404
+
+    expect bid(ann, auction, [offer("west", 100, 5)]).status() == 204
+    expect bid(ann, auction, [offer("east", 90.5, 2)]).status() == 204
+    wait(1h)
+    expect bid(ann, auction, [offer("east", 99, 2)]).text_at("error") == "closed"
+    expect ann.delete("{auction}/bid").text_at("error") == "closed"
+    expect ann.get("{auction}/bid").json_at("offers")
+      == `[{"plot":"east","price":90.50,"discount_per_step":2.00}]`
+  })
+}
+
+test "a bid takes an admission, and one offer each for plots on the map" with scenarios {
+  with_server(() => {
+    agency = log_in("agency")
+    (auction, other) = (announce(agency), announce(agency))
+    ann = admit(agency, auction, "ann")
+    expect bid(ann, other, [offer("west", 100, 5)]).text_at("error") == "not_admitted"
+    expect bid(ann, auction, [offer("north", 100, 5)]).text_at("error") == "unknown_plot"
+    expect bid(ann, auction, [offer("west", 100, 5), offer("west", 90, 0)]).status() == 400
+    expect bid(ann, auction, []).status() == 400
+
+    surcharge = `{"offers":[{"plot":"west","price":100,"discount_per_step":-1}]}`
+    expect ann.put("{auction}/bid", surcharge).status() == 400
+    expect ann.get("{auction}/bid").status() == 404
+  })
+}
+
+test "nobody else can tell that Ann has bid, not even the agency" with scenarios {
+  two_worlds.run(with_server, worlds => {
+    agency = log_in("agency")
+    auction = announce(agency)
+    (ann, bo) = (admit(agency, auction, "ann"), admit(agency, auction, "bo"))
+    _ = worlds.secretly(owner: ann, outsiders: [bo, agency, anonymous()], () => bid(ann, auction, [
+      offer("west", 100, 5),
+    ]))
+  })
+}
+
 // The tests below find each route by themselves, starting from this developer.
 fn set_up_developer(name: Str) -> Customer {
-  (agency, developer) = (log_in("agency"), sign_up(name))
+  agency = log_in("agency")
   auction = announce(agency)
-  _ = agency.put("{auction}/bidders/{name}", "")
+  developer = admit(agency, auction, name)
+  _ = bid(developer, auction, [offer("west", 100, 5), offer("middle", 80, 10)])
   Customer {
     people: [developer],
     staff: [agency],

@@ -1,6 +1,7 @@
 // Sample data that the tests share.
-import ./terms { Terms }
-import ./wind { Plot, Rose, Site, Wake }
+import ./pricing { Offer }
+import ./terms { Money, Terms }
+import ./wind { Plot, PlotName, Rose, Site, Wake }
 
 // In this west wind, a farm takes 12% from the next plot, and 4% from the one after.
 pub fn row_of_three() -> Site {
@@ -23,4 +24,8 @@ pub fn sample_terms() -> Terms {
     reserve: 50,
     plot_limit: 2,
   }
+}
+
+pub fn offer(plot: PlotName, price: Money, discount_per_step: Money) -> Offer {
+  Offer { plot, price, discount_per_step }
 }

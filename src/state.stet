@@ -1,7 +1,9 @@
 // The stored data, and the rules that every change to it follows.
 import error
+import server/private_rows { Private }
 import server/saved_state { Tx }
 import server/store
+import ./pricing { Offers }
 import ./terms { Terms }
 
 // The role of the agency's accounts. Everyone who signs up is a developer, with role 0.
@@ -14,9 +16,14 @@ pub fn Auction.is_open(self, now: Moment) -> Bool { now < @terms.closes_at }
 // A developer whom the agency has admitted to an auction.
 pub data Bidder { name: Text }
 
+// `sequence` sorts bids in the order that they were sealed, even if the clock is set back.
+pub data SealedBid { offers: Offers, sealed_at: Moment, sequence: Text }
+
+// Bidders and bids are keyed by the auction's id and the member's.
 pub type State {
   pub auctions: store.Table<Text, Auction> = store.Table(),
-  pub bidders: store.Table<(Text, Text), Bidder> = store.Table(),  // by auction and member
+  pub bidders: store.Table<(Text, Text), Bidder> = store.Table(),
+  pub bids: store.Table<(Text, Text), Private<SealedBid>> = store.Table(),
 }
 
 pub State is store.Tables
@@ -43,7 +50,7 @@ pub State is saved_state.Stored {
   fn rules(before: State, after: State, edit tx: Tx) {
     // A new table won't compile until it's listed here. Give it a rule, and test that in
     // state.tests.
-    State { auctions, bidders } = after
+    State { auctions, bidders, bids } = after
 
     by_agency = auctions.all_changes(before.auctions, (_, earlier, _) => {
       earlier is not none or tx.role >= agency_role
@@ -62,5 +69,17 @@ pub State is saved_state.Stored {
     })
 
     tx.guard_rule("only the agency admits a bidder, before closing and for good", admitted_in_time)
+
+    own_bids = bids.all_changes(before.bids, ((_, member), _, later) => {
+      member == tx.user_id and (later is none or later?.owner == member)
+    })
+
+    tx.guard_rule("only its developer changes a bid", own_bids)
+
+    bid_in_time = bids.all_changes(before.bids, ((id, member), _, _) => {
+      before.bidders.has((id, member)) and before.is_open(id, tx.now)
+    })
+
+    tx.guard_rule("a bid changes only after admission and before closing", bid_in_time)
   }
 }

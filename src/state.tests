@@ -1,6 +1,6 @@
 // These tests break each rule in `State.rules` on purpose. The routes never do, so nothing else
 // would notice if a rule were weakened or removed.
-import ./samples { sample_terms }
+import ./samples { offer, sample_terms }
 
 // Returns whether the rules let this user make this edit. The sample auction closes after an hour.
 fn is_allowed(
@@ -56,4 +56,31 @@ test "only the agency admits a bidder, before closing and for good" {
     "agency",
     state => state.bidders.remove(("bank", "ann")),
   )
+}
+
+fn seal_for_ann(edit state: State, readable_by: Str = "ann") {
+  bid = SealedBid { offers: [offer("west", 100, 5)], sealed_at: Moment.epoch(), sequence: "1" }
+  state.bids.put(("bank", "ann"), Private(readable_by, bid))
+}
+
+fn withdraw_for_ann(edit state: State) { state.bids.remove(("bank", "ann")) }
+
+test "only its developer changes a bid" {
+  var before = with_ann_admitted()
+  expect is_allowed(before, "ann", state => seal_for_ann(edit state))
+  expect not is_allowed(before, "agency", state => seal_for_ann(edit state, "agency"))
+  expect not is_allowed(before, "ann", state => seal_for_ann(edit state, "bo"))
+
+  seal_for_ann(edit before)
+  expect is_allowed(before, "ann", withdraw_for_ann)
+  expect not is_allowed(before, "agency", withdraw_for_ann)
+}
+
+test "a bid changes only after admission and before closing" {
+  var before = with_ann_admitted()
+  expect not is_allowed(announced(), "ann", state => seal_for_ann(edit state))
+  expect not is_allowed(before, "ann", state => seal_for_ann(edit state), elapsed: 1h)
+
+  seal_for_ann(edit before)
+  expect not is_allowed(before, "ann", withdraw_for_ann, elapsed: 1h)
 }

@@ -1,0 +1,48 @@
+// The routes for a developer's own sealed bid.
+import error
+import json { Json }
+import server/http { Request, Response, SignedIn }
+import server/private_rows { Private }
+import server/verbs { Verbs }
+import ./access
+import ./pricing { Offers }
+import ./state { SealedBid, database }
+
+pub fn add_routes(edit router: http.Router<Text>) {
+  router.write("PUT /auctions/:id/bid", seal)
+  router.read("GET /auctions/:id/bid", show)
+  router.write("DELETE /auctions/:id/bid", withdraw)
+}
+
+data NewBid is Json { offers: Offers }
+
+// This replaces any earlier bid of the caller's, which loses its place in a tie.
+fn seal(caller: SignedIn<Text>, request: Request, id: Str, new: NewBid) -> Response {
+  database.write(request, caller, (state, tx) => {
+    plots = access.auction_to_bid_in(state, tx, id).terms.site.plots
+    is_on_map = new.offers.all(offer => plots.any(plot => plot.name == offer.plot))
+    error.check(is_on_map, "an offer names a plot that isn't on the map", code: "unknown_plot")
+
+    bid = SealedBid { offers: new.offers, sealed_at: tx.now, sequence: tx.new_id() }
+    state.bids.put((id, tx.user_id), Private(tx.user_id, bid))
+    http.empty(204)
+  })
+}
+
+data BidResponse is Json { offers: Offers, sealed_at: Moment }
+
+fn show(caller: SignedIn<Text>, request: Request, id: Str) -> BidResponse {
+  database.read(request, state => {
+    bid = error.found(access.own_bid(state, caller, id))
+    BidResponse { offers: bid.offers, sealed_at: bid.sealed_at }
+  })
+}
+
+fn withdraw(caller: SignedIn<Text>, request: Request, id: Str) -> Response {
+  database.write(request, caller, (state, tx) => {
+    _ = access.auction_to_bid_in(state, tx, id)
+    if not state.bids.has((id, tx.user_id)) { fail error.not_found() }
+    state.bids.remove((id, tx.user_id))
+    http.empty(204)
+  })
+}
