@@ -23,7 +23,8 @@ fn log_in(name: Str) -> TestClient {
 
 const outer_bank = `
   {
-    "title": "Outer Bank", "closes_at": "2027-03-01T10:00:00Z", "reserve": 50, "plot_limit": 2,
+    "title": "Outer Bank", "closes_at": "2027-03-01T10:00:00Z",
+    "step_percent": 5, "reserve": 50, "plot_limit": 2,
     "site": {
       "plots": [
         {"name": "west", "east": 0, "north": 0},
@@ -66,6 +67,7 @@ test "terms that make no sense are refused" with scenarios {
       ("T10:00", "T08:00"),
       (`"reserve": 50`, `"reserve": -1`),
       (`"reserve": 50`, `"reserve": 50.001`),
+      (`"step_percent": 5`, `"step_percent": 0`),
       (`"plot_limit": 2`, `"plot_limit": 0`),
       (`"w": 100`, `"w": 99.99`),
       (`"w": 100`, `"w": 100, "nnw": 5`),

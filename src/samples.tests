@@ -21,6 +21,7 @@ pub fn sample_terms() -> Terms {
     title: "Outer Bank",
     closes_at: Moment.epoch() + 1h,
     site: row_of_three(),
+    step_percent: 5,
     reserve: 50,
     plot_limit: 2,
   }

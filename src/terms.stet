@@ -1,6 +1,6 @@
 // What the agency publishes before anyone bids.
 import json { Json }
-import ./wind { Site }
+import ./wind { Percentage, Site }
 
 // This bounds the work of closing an auction.
 pub const max_bidders = 100
@@ -9,12 +9,14 @@ pub type Amount = Decimal(2)
 pub type Money = Amount where 0 <= it <= 1_000_000_000_000
 
 pub type Title = Text where 1 <= it.size <= 200
+pub type Step = Percentage where 0 < it <= 100
 pub type PlotLimit = Int where it >= 1
 
 pub data Terms {
   title: Title,
   closes_at: Moment,
   site: Site,
+  step_percent: Step,     // How much lost wind earns one discount.
   reserve: Money,         // The least that a plot is awarded for, after its discount.
   plot_limit: PlotLimit,  // The most plots that one developer may receive.
 }

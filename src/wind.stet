@@ -77,6 +77,14 @@ pub fn Site.loss(self, plot: Plot, farm: Plot) -> Percent {
   Percentage.units(faded / Percentage(100).units)
 }
 
+// Returns the share of its wind that `plot` loses to all of these farms. It can't lose more than
+// all of it.
+pub fn Site.total_loss(self, plot: Plot, farms: [Plot]) -> Percent {
+  claim result.units == min(farms.sum(farm => @loss(plot, farm).units), 10_000)
+
+  min(Percentage.units(farms.sum(farm => @loss(plot, farm).units)), 100)
+}
+
 pub data Shadow is Json { plot: PlotName, upwind_plot: PlotName, lost_percent: Percent }
 
 // Lists each pair of plots in which a farm on one would take wind from the other.

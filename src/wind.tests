@@ -32,3 +32,12 @@ test "a loss goes by how often the wind blows that way, and ends at the wake's r
   expect site.loss(plot, Plot { name: "farm", east: -1_500, north: 2_000 }) == 0
   expect site.loss(plot, Plot { name: "farm", east: -max_meters, north: max_meters }) == 0
 }
+
+test "losses add up, to at most all of the wind" {
+  var site = row_of_three()
+  expect site.total_loss(site.plots[2], site.plots) == 16
+  expect site.total_loss(site.plots[2], []) == 0
+
+  site.wake = Wake { loss_percent: 100, reach: 10_000 }
+  expect site.total_loss(site.plots[2], site.plots) == 100
+}

@@ -40,7 +40,7 @@ fn largest_terms(closes_at: Moment) -> Terms {
     wake: Wake { loss_percent: 20, reach: 10_000 },
   }
 
-  Terms { title: "Outer Bank", closes_at, site, reserve: 50, plot_limit: 1 }
+  Terms { title: "Outer Bank", closes_at, site, step_percent: 0.1, reserve: 50, plot_limit: 1 }
 }
 
 fn main() {

@@ -1,0 +1,27 @@
+import ./samples { offer, sample_terms }
+
+// Awards the east plot to Ann, when the plots at these positions get farms.
+fn east_among(positions: [Size], terms: Terms = sample_terms()) -> Award {
+  plots = terms.site.plots
+  Award(terms, positions.map(at => plots[at]), plots[2], "ann", offer("east", 100, 7.5))
+}
+
+test "a discount is explained farm by farm" {
+  expect east_among([0, 1, 2]).explanation(sample_terms())
+    == "ann bid 100.00 for east, which loses 16.00% of its wind (4.00% to west, 12.00% to middle). "
+      + "That is 3 whole steps of 5.00% at 7.50 each, so it gets 22.50 off and pays 77.50."
+}
+
+test "empty plots earn no discount" {
+  expect east_among([2]).explanation(sample_terms())
+    == "ann bid 100.00 for east, which loses no wind, and pays 100.00."
+}
+
+test "only a whole step earns a discount" {
+  expect east_among([0, 2], Terms { ..sample_terms(), step_percent: 4.01 }).price == 100
+  expect east_among([0, 2], Terms { ..sample_terms(), step_percent: 4 }).price == 92.5
+}
+
+test "the largest discount for the most steps doesn't overflow" {
+  expect offer("east", 0, 1_000_000_000_000).price_after(10_000) == -10_000_000_000_000_000
+}
