@@ -1,0 +1,141 @@
+// Finds the best winners for one layout, in which every plot has to be awarded.
+//
+// Giving each plot to its highest bidder isn't enough, since a bidder at its limit has to give up
+// one plot to take another. So this adds plots one at a time, each by the best chain of such moves.
+// That's the method of successive shortest paths, which keeps the assignment optimal at each step.
+import ./terms { Amount, PlotLimit }
+
+// What an award is worth to the agency. `precedence` only settles ties in revenue.
+pub data Merit { revenue: Amount = 0, precedence: i128 = 0 }
+pub Merit is Ordered
+
+pub fn Merit.plus(self, other: Merit) -> Merit {
+  Merit { revenue: @revenue + other.revenue, precedence: @precedence + other.precedence }
+}
+
+fn Merit.minus(self, other: Merit) -> Merit {
+  Merit { revenue: @revenue - other.revenue, precedence: @precedence - other.precedence }
+}
+
+// The merit of giving one plot to each bidder, or none for a bidder who can't have it.
+pub type Merits = List<Merit?>
+
+pub spec fn can_have(merits: [Merit?], bidder: Int) -> Bool {
+  0 <= bidder < merits.size and merits[bidder] is not none
+}
+
+// `winners` has the bidder for each of the first plots.
+spec fn is_allowed(plots: [Merits], limit: Int, winners: [Size]) -> Bool {
+  winners.size <= plots.size
+    and (every plot, winner in winners { can_have(plots[plot], winner) })
+    and (every bidder in winners { winners.count(winner => winner == bidder) <= limit })
+}
+
+// Returns the winner of each plot, with the greatest total merit. Returns none if the plots can't
+// all be awarded.
+pub fn assign(plots: [Merits], limit: PlotLimit) -> List<Size>? {
+  claim if result is some(winners) {
+    winners.size == plots.size and is_allowed(plots, limit, winners)
+  }
+
+  var winners = List<Size>()
+  while winners.size < plots.size {
+    invariant is_allowed(plots, limit, winners)
+
+    var vacancies = best_vacancies(plots, winners)
+    var (plot, bidder) = try best_taker(plots, limit, winners, vacancies)
+
+    // Each bidder displaces the next, until one takes the new plot.
+    while plot < winners.size {
+      invariant is_allowed(plots, limit, winners) and are_possible(plots, winners, vacancies)
+      invariant plot <= winners.size and can_have(plots[plot], bidder)
+      invariant winners.count(winner => winner == bidder) < limit
+
+      vacancy = vacancies[plot].take() else panic("a chain of moves ends at the new plot")
+      bidder = replace(edit winners[plot], bidder)
+      plot = vacancy.winner_moves_to
+    }
+
+    winners.push(bidder)
+  }
+
+  winners
+}
+
+// The best way to leave one plot vacant, with all the others awarded. Its winner moves to the plot
+// `winner_moves_to`, whose own winner moves on in turn, until someone moves to the new plot.
+data Vacancy { gain: Merit, winner_moves_to: Size }
+
+spec fn are_possible(plots: [Merits], winners: [Size], vacancies: [Vacancy?]) -> Bool {
+  winners.size < plots.size
+    and vacancies.size == winners.size + 1
+    and every plot, winner in winners {
+      if vacancies[plot] is some(vacancy) {
+        vacancy.winner_moves_to <= winners.size and can_have(plots[vacancy.winner_moves_to], winner)
+      }
+    }
+}
+
+// Returns a vacancy for each awarded plot that can be vacated, and last for the new plot, which is
+// vacant already. This is Bellman-Ford. It ends because `winners` is optimal, so that no cycle of
+// moves gains anything.
+fn best_vacancies(plots: [Merits], winners: [Size]) -> List<Vacancy?> {
+  require winners.size < plots.size
+  claim are_possible(plots, winners, result)
+
+  new_plot = winners.size
+  var vacancies = List<Vacancy?>.filled(new_plot, none), has_improved = true
+  vacancies.push(Vacancy { gain: Merit {}, winner_moves_to: new_plot })
+  while has_improved {
+    invariant are_possible(plots, winners, vacancies)
+
+    has_improved = false
+    for to in reverse 0..new_plot + 1 {
+      invariant are_possible(plots, winners, vacancies)
+
+      gain_so_far = vacancies[to]?.gain else continue
+      for from, winner in winners {
+        invariant are_possible(plots, winners, vacancies)
+
+        taken = plots[to][winner] else continue
+        given_up = plots[from][winner] else panic("a winner can have its own plot")
+        gain = gain_so_far.plus(taken).minus(given_up)
+        if vacancies[from] is some(known) and known.gain >= gain { continue }
+        vacancies[from] = Vacancy { gain, winner_moves_to: to }
+        has_improved = true
+      }
+    }
+  }
+
+  vacancies
+}
+
+// Returns the plot to vacate, and the bidder under its limit to take it, that gain the most.
+fn best_taker(
+  plots: [Merits],
+  limit: PlotLimit,
+  winners: [Size],
+  vacancies: [Vacancy?],
+) -> (Size, Size)? {
+  require vacancies.size <= plots.size
+  claim if result is some((plot, bidder)) {
+    plot < vacancies.size
+      and can_have(plots[plot], bidder)
+      and winners.count(winner => winner == bidder) < limit
+  }
+
+  var best: (Size, Size)? = none, best_gain = Merit {}
+  for plot, vacancy in vacancies {
+    gain_so_far = vacancy?.gain else continue
+    for bidder, merit in plots[plot] {
+      gain = gain_so_far.plus(merit else continue)
+      is_better = best is none or gain > best_gain
+      if is_better and winners.count(winner => winner == bidder) < limit {
+        best = (plot, bidder)
+        best_gain = gain
+      }
+    }
+  }
+
+  best
+}
