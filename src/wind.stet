@@ -40,9 +40,13 @@ pub data Site { plots: Plots, wind_from: Rose, wake: Wake }
 pub Site is Json
 
 fn are_distinct(plots: [Plot]) -> Bool {
-  plots.all(a => {
-    plots.count(b => a.name == b.name or (a.east, a.north) == (b.east, b.north)) == 1
-  })
+  every i in 0..plots.size {
+    every j in 0..i { plots[i].differs_from(plots[j]) }
+  }
+}
+
+fn Plot.differs_from(self, other: Plot) -> Bool {
+  @name != other.name and (@east, @north) != (other.east, other.north)
 }
 
 // Returns how often the wind blows from the compass point that's nearest to this bearing.

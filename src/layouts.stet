@@ -1,0 +1,169 @@
+// Decides an auction, by comparing every layout. A layout is a choice of plots to build on. It
+// fixes each plot's lost wind, and so every price, which leaves only the winners to choose.
+import ./assignment { Merit, Merits, assign, can_have }
+import ./pricing { Award, Offer, Offers, steps_lost }
+import ./terms { Terms, max_bidders }
+import ./wind { Plot, max_plots }
+
+pub data Bid { developer: Text, offers: Offers }
+
+// Returns the awards that raise the most, in the map's order. `bids` are in the order that they
+// were sealed. Of two outcomes that raise the same, the first plot where they differ decides: an
+// earlier bid beats a later one, and any bid beats an empty plot.
+pub fn decide(terms: Terms, bids: [Bid]) -> List<Award> {
+  require bids.size <= max_bidders and has_one_bid_each(bids)
+
+  // A winner pays exactly its bid, less its stated discounts for the farms actually awarded upwind.
+  claim every award in result { was_offered(award, bids) }
+  claim every award in result {
+    award.price
+      == award.offer.price
+        - award.offer.discount_per_step * steps_lost(
+          terms,
+          award.plot,
+          result.map(other => other.plot),
+        )
+  }
+
+  // No plot goes for less than the reserve, and no winner is charged more than it bid.
+  claim every award in result { terms.reserve <= award.price <= award.offer.price }
+
+  // No developer receives more plots than the limit.
+  claim every bid in bids {
+    result.count(award => award.developer == bid.developer) <= terms.plot_limit
+  }
+
+  // Only plots on the map are awarded, and none of them twice.
+  claim every award in result { terms.site.plots.has(award.plot) }
+  claim every i in 0..result.size {
+    every j in 0..i { result[i].plot.name != result[j].plot.name }
+  }
+
+  lots = List.filled_by(
+    terms.site.plots.size,
+    position => Frozen.of(Lot(terms.site.plots[position], position, bids)),
+  )
+  award_layout(terms, bids, lots_in(best_layout(terms, lots), lots))
+}
+
+fn has_one_bid_each(bids: [Bid]) -> Bool {
+  every i in 0..bids.size {
+    every j in 0..i { bids[i].developer != bids[j].developer }
+  }
+}
+
+spec fn was_offered(award: Award, bids: [Bid]) -> Bool {
+  award.offer.plot == award.plot.name and any bid in bids {
+    bid.developer == award.developer and bid.offers.has(award.offer)
+  }
+}
+
+type Position = Int where 0 <= it < max_plots
+
+// A plot, its position in the map's list, and each bidder's offer for it.
+data Lot { plot: Plot, position: Position, offers: List<Offer?> }
+
+fn Lot.new(plot: Plot, position: Position, bids: [Bid]) -> Lot {
+  claim result.plot == plot and result.has_offers_from(bids)
+
+  var offers = List<Offer?>()
+  for bid in bids {
+    offers.push(bid.offers.first_where(offer => offer.plot == plot.name))
+  }
+
+  Lot { plot, position, offers }
+}
+
+spec fn Lot.has_offers_from(self, bids: [Bid]) -> Bool {
+  @offers.size == bids.size and every bidder, found in @offers {
+    if found is some(offer) { offer.plot == @plot.name and bids[bidder].offers.has(offer) }
+  }
+}
+
+// Returns the merit of each bidder's offer among these farms, or none if it's below the reserve.
+fn Lot.merits(self, terms: Terms, farms: [Plot]) -> Merits {
+  claim result.size == @offers.size
+  claim every bidder, found in @offers {
+    can_have(result, bidder)
+      == (found is some(offer)
+        and offer.price_after(steps_lost(terms, @plot, farms)) >= terms.reserve)
+  }
+
+  // An outcome's total precedence has a digit for each plot, with the first plot's leading. That
+  // digit is highest for the earliest bid, and 0 if the plot is empty.
+  var place_value: i128 = 1
+  for _ in @position + 1..max_plots { place_value *= max_bidders + 1 }
+
+  steps = steps_lost(terms, @plot, farms)
+  List.filled_by(@offers.size, bidder => {
+    revenue = (try @offers[bidder]).price_after(steps)
+    if revenue < terms.reserve { return none }
+    Merit { revenue, precedence: place_value * (max_bidders - bidder) }
+  })
+}
+
+// A layout has one bit for each position, which is set if that plot gets a farm.
+fn lots_in(layout: Size, lots: [Frozen<Lot>]) -> List<Frozen<Lot>> {
+  claim if are_apart(lots) { are_apart(result) }
+
+  lots.filter(lot => ((layout >> lot.position) & 1) == 1)
+}
+
+spec fn are_apart(lots: [Frozen<Lot>]) -> Bool {
+  every i in 0..lots.size {
+    every j in 0..i { lots[i].plot.name != lots[j].plot.name }
+  }
+}
+
+fn best_layout(terms: Terms, lots: [Frozen<Lot>]) -> Size {
+  var best = 0, best_merit = Merit {}
+  for layout in 1..(1 << lots.size) {
+    merit = merit_of_layout(terms, lots_in(layout, lots)) else continue
+    if merit > best_merit {
+      best = layout
+      best_merit = merit
+    }
+  }
+
+  best
+}
+
+// Returns none if these lots can't all be awarded.
+fn merit_of_layout(terms: Terms, lots: [Frozen<Lot>]) -> Merit? {
+  farms = lots.map(lot => lot.plot)
+  merits = lots.map(lot => lot.merits(terms, farms))
+  var total = Merit {}
+  for at, winner in try assign(merits, terms.plot_limit) {
+    total = total.plus(merits[at][winner] else panic("a winner can have its own plot"))
+  }
+
+  total
+}
+
+fn award_layout(terms: Terms, bids: [Bid], lots: [Frozen<Lot>]) -> List<Award> {
+  proved require has_one_bid_each(bids) and every lot in lots { lot.has_offers_from(bids) }
+  claim result.map(award => award.plot) == lots.map(lot => lot.plot)
+  claim every award in result { was_offered(award, bids) }
+  claim every award in result {
+    award.price
+      == award.offer.price
+        - award.offer.discount_per_step * steps_lost(
+          terms,
+          award.plot,
+          result.map(other => other.plot),
+        )
+  }
+
+  claim every award in result { terms.reserve <= award.price <= award.offer.price }
+  claim every bid in bids {
+    result.count(award => award.developer == bid.developer) <= terms.plot_limit
+  }
+
+  farms = lots.map(lot => lot.plot)
+  winners = assign(lots.map(lot => lot.merits(terms, farms)), terms.plot_limit)
+    else panic("the best layout can be awarded")
+  List.filled_by(lots.size, at => {
+    offer = lots[at].offers[winners[at]] else panic("a winner has made an offer")
+    Award(terms, farms, lots[at].plot, bids[winners[at]].developer, offer)
+  })
+}

@@ -1,0 +1,52 @@
+import ./samples { offer, sample_terms }
+
+fn bid(developer: Str, offers: Offers) -> Bid { Bid { developer, offers } }
+
+fn outcome(bids: List<Bid>, terms: Terms = sample_terms()) -> Text {
+  decide(terms, bids).map(award => "{award.plot.name} {award.developer} {award.price}").join(", ")
+}
+
+test "nothing is awarded without a bid that meets the reserve" {
+  expect outcome([]) == ""
+  expect outcome([bid("ann", [offer("west", 49.99, 0)])]) == ""
+  expect outcome([bid("ann", [offer("west", 50, 0)])]) == "west ann 50.00"
+}
+
+test "a plot is left as a buffer if its farm would cost more than it pays" {
+  ends = bid("ann", [offer("west", 100, 0), offer("east", 200, 30)])
+  expect outcome([ends, bid("bo", [offer("middle", 89, 0)])]) == "west ann 100.00, east ann 200.00"
+  expect outcome([ends, bid("bo", [offer("middle", 91, 0)])])
+    == "west ann 100.00, middle bo 91.00, east ann 110.00"
+}
+
+test "a layout is ruled out if a discount takes a price below the reserve" {
+  upwind = bid("ann", [offer("west", 100, 0)])
+  expect outcome([upwind, bid("bo", [offer("middle", 70, 10)])])
+    == "west ann 100.00, middle bo 50.00"
+  expect outcome([upwind, bid("bo", [offer("middle", 70, 10.01)])]) == "west ann 100.00"
+}
+
+test "a lower bid wins if its discounted price is higher" {
+  bids: List<Bid> = [
+    bid("ann", [offer("west", 100, 0), offer("middle", 90, 10)]),
+    bid("bo", [offer("middle", 80, 1)]),
+  ]
+  expect outcome(bids) == "west ann 100.00, middle bo 78.00"
+}
+
+test "a developer gets no more than the limit, and a discount for its own farm" {
+  everything = bid("ann", [offer("west", 100, 1), offer("middle", 90, 1), offer("east", 80, 1)])
+  expect outcome([everything]) == "west ann 100.00, middle ann 88.00"
+}
+
+test "a tie gives the first plot to the earlier bid" {
+  offers: Offers = [offer("east", 60, 0), offer("west", 60, 0)]
+  one_each = Terms { ..sample_terms(), plot_limit: 1 }
+  expect outcome([bid("bo", offers), bid("ann", offers)], one_each)
+    == "west bo 60.00, east ann 60.00"
+}
+
+test "a farm beats an empty plot that raises the same" {
+  expect outcome([bid("ann", [offer("east", 0, 0)])], Terms { ..sample_terms(), reserve: 0 })
+    == "east ann 0.00"
+}
