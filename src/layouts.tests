@@ -1,3 +1,5 @@
+import random
+import ./model { Sale, plain_decide, random_bids, random_terms }
 import ./samples { offer, sample_terms }
 
 fn bid(developer: Str, offers: Offers) -> Bid { Bid { developer, offers } }
@@ -49,4 +51,13 @@ test "a tie gives the first plot to the earlier bid" {
 test "a farm beats an empty plot that raises the same" {
   expect outcome([bid("ann", [offer("east", 0, 0)])], Terms { ..sample_terms(), reserve: 0 })
     == "east ann 0.00"
+}
+
+test "the awards are the best of all the ways to hand out the plots" (seed: u32) {
+  var rng = random.new(seed)
+  terms = random_terms(edit rng)
+  bids = random_bids(edit rng, terms.site.plots)
+  sales = decide(terms, bids)
+    .map(award => Sale { plot: award.plot.name, developer: award.developer, price: award.price })
+  expect plain_decide(terms, bids) == some(sales)
 }
