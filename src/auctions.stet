@@ -13,10 +13,28 @@ pub fn add_routes(edit router: http.Router<Text>) {
   router.read("GET /auctions/:id", show)
 }
 
-data AuctionResponse is Json { id: Text, terms: Terms, shadows: List<Shadow> }
+type Status = open | closed | awarded
 
-fn describe(id: Str, auction: Auction) -> AuctionResponse {
-  AuctionResponse { id, terms: auction.terms, shadows: auction.terms.site.shadows() }
+// An auction counts as closed from its closing time, even if that isn't saved yet.
+fn status_of(auction: Auction, now: Moment) -> Status {
+  if auction.stage is :awarded(_) {
+    :awarded
+  } else if auction.is_open(now) {
+    :open
+  } else {
+    :closed
+  }
+}
+
+data AuctionResponse is Json { id: Text, status: Status, terms: Terms, shadows: List<Shadow> }
+
+fn describe(id: Str, auction: Auction, now: Moment) -> AuctionResponse {
+  AuctionResponse {
+    id,
+    status: status_of(auction, now),
+    terms: auction.terms,
+    shadows: auction.terms.site.shadows(),
+  }
 }
 
 fn announce(agency: Staff<Text>, request: Request, terms: Terms) -> Response {
@@ -24,24 +42,31 @@ fn announce(agency: Staff<Text>, request: Request, terms: Terms) -> Response {
     error.check(tx.now < terms.closes_at, "closes_at must be in the future")
     (id, auction) = (tx.new_id(), Auction { terms })
     state.auctions.insert(id, auction)
-    Created(describe(id, auction)).respond()
+    Created(describe(id, auction, tx.now)).respond()
   })
 }
 
 fn show(_: Anyone, request: Request, id: Str) -> AuctionResponse {
-  database.read(request, state => describe(id, error.found(state.auctions.get(id))))
+  now = Clock.now()
+  database.read(request, state => describe(id, error.found(state.auctions.get(id)), now))
 }
 
 type PageSize = Int where 1 <= it <= 200
 data PageQuery is http.Query { from: Text = "", limit: PageSize = 50 }
-data Summary { id: Text, title: Text, closes_at: Moment }
+data Summary { id: Text, status: Status, title: Text, closes_at: Moment }
 data AuctionPage is Json { auctions: List<Summary>, next: Text? }
 
 // The newest auction comes first.
 fn list(_: Anyone, request: Request, query: PageQuery) -> AuctionPage {
+  now = Clock.now()
   database.read(request, state => {
     page = state.auctions.all().reversed().page(query.from, query.limit, (id, auction) => {
-      Summary { id, title: auction.terms.title, closes_at: auction.terms.closes_at }
+      Summary {
+        id,
+        status: status_of(auction, now),
+        title: auction.terms.title,
+        closes_at: auction.terms.closes_at,
+      }
     })
 
     AuctionPage { auctions: page.items, next: page.next }

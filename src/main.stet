@@ -12,18 +12,23 @@ import server/saved_state
 import ./access
 import ./accounts
 import ./auctions
+import ./awards
 import ./bidders
 import ./bids
+import ./closing
 import ./state { agency_role, database }
 
-// No other code can look inside a sealed bid.
-claim never uses private_rows.read_as except [access.own_bid]
+// A sealed bid is only read for its own developer, or to decide its auction.
+claim never uses private_rows.read_as except [access.own_bid, access.open_bids]
+claim never uses access.open_bids except [closing.decide]
 
 fn add_routes(edit router: http.Router<Text>) {
   accounts.add_routes(edit router)
   auctions.add_routes(edit router)
   bidders.add_routes(edit router)
   bids.add_routes(edit router)
+  awards.add_routes(edit router)
+  closing.add_jobs(edit router)
   router.health("/healthz", () => true)
 }
 

@@ -182,6 +182,72 @@ test "nobody else can tell that Ann has bid, not even the agency" with scenarios
   })
 }
 
+// Returns each award's plot, developer and price.
+fn winners(auction: Str) -> Text {
+  reply = anonymous().get("{auction}/awards")
+  awards = List.filled_by(reply.int_at("awards.size"), at => {
+    ["plot", "developer", "price"].map(field => reply.json_at("awards.{at}.{field}")).join(" ")
+  })
+
+  awards.join(", ").replace(`"`, "")
+}
+
+test "closing publishes the awards, with the discounts explained and the buffers named"
+    with scenarios {
+  with_server(() => {
+    agency = log_in("agency")
+    auction = announce(agency)
+    (ann, bo) = (admit(agency, auction, "ann"), admit(agency, auction, "bo"))
+    _ = bid(ann, auction, [offer("middle", 150, 40)])
+    _ = bid(bo, auction, [offer("west", 67.89, 0), offer("east", 120, 7.5)])
+    expect anonymous().get(auction).text_at("status") == "open"
+    expect agency.get("{auction}/awards").text_at("error") == "not_awarded"
+
+    wait(1h)
+    expect anonymous().get(auction).text_at("status") == "awarded"
+    expect winners(auction) == "middle ann 150.00, east bo 105.00"
+    published = anonymous().get("{auction}/awards")
+    expect published.json_at("revenue") == "255.00"
+    expect published.json_at("awards.1")
+      == `{"plot":"east","developer":"bo","bid":120.00,`
+        + `"upwind":[{"plot":"middle","lost_percent":12.00}],"lost_percent":12.00,"steps":2,`
+        + `"discount_per_step":7.50,"discount":15.00,"price":105.00,"explanation":`
+        + `"bo bid 120.00 for east, which loses 12.00% of its wind (12.00% to middle). `
+        + `That is 2 whole steps of 5.00% at 7.50 each, so it gets 15.00 off and pays 105.00."}`
+    expect published.json_at("empty_plots") == `[{"plot":"west","buffer_for":["middle","east"]}]`
+    expect not published.contains("67.89")
+  })
+}
+
+test "each auction counts only its own bids, as they stood at closing" with scenarios {
+  with_server(() => {
+    agency = log_in("agency")
+    (auction, other) = (announce(agency), announce(agency))
+    (ann, bo) = (admit(agency, auction, "ann"), admit(agency, auction, "bo"))
+    _ = bid(ann, auction, [offer("west", 300, 0), offer("east", 300, 0)])
+    _ = bid(ann, auction, [offer("west", 100, 0)])
+    _ = bid(bo, auction, [offer("west", 200, 0)])
+    _ = bo.delete("{auction}/bid")
+
+    wait(1h)
+    expect winners(auction) == "west ann 100.00" and winners(other) == ""
+  })
+}
+
+test "a tie goes to the earlier bid, and replacing a bid gives up its place" with scenarios {
+  is_replaced = each(false, true)
+  with_server(() => {
+    agency = log_in("agency")
+    auction = announce(agency)
+    (ann, bo) = (admit(agency, auction, "ann"), admit(agency, auction, "bo"))
+    for developer in [bo, ann] { _ = bid(developer, auction, [offer("west", 100, 0)]) }
+    if is_replaced { _ = bid(bo, auction, [offer("west", 100, 0)]) }
+
+    wait(1h)
+    expect winners(auction) == if is_replaced { "west ann 100.00" } else { "west bo 100.00" }
+  })
+}
+
 // The tests below find each route by themselves, starting from this developer.
 fn set_up_developer(name: Str) -> Customer {
   agency = log_in("agency")
@@ -198,10 +264,11 @@ fn set_up_developer(name: Str) -> Customer {
 test "each route keeps developers apart" with scenarios {
   set_time_limit(5m)
 
-  // Auctions are public.
+  // Auctions and their awards are public.
   access_test.run(with_server, set_up_developer, [
     :shared("GET /auctions"),
     :shared("GET /auctions/:id"),
+    :shared("GET /auctions/:id/awards"),
   ])
 }
 

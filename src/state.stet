@@ -3,15 +3,26 @@ import error
 import server/private_rows { Private }
 import server/saved_state { Tx }
 import server/store
-import ./pricing { Offers }
+import ./pricing { Award, Offers }
 import ./terms { Terms }
 
 // The role of the agency's accounts. Everyone who signs up is a developer, with role 0.
 pub const agency_role = 1
 
-pub data Auction { terms: Terms }
+// Closing is saved, so that setting the clock back can't reopen an auction.
+pub type Stage = open | closed | awarded(List<Award>)
 
-pub fn Auction.is_open(self, now: Moment) -> Bool { now < @terms.closes_at }
+pub data Auction { terms: Terms, stage: Stage = :open }
+
+pub fn Auction.is_open(self, now: Moment) -> Bool { @stage is :open and now < @terms.closes_at }
+
+pub data AuctionIndexes { closes: store.Due }
+
+pub AuctionIndexes is store.Indexes<Text, Auction> {
+  fn add_keys(edit self, _id: Text, auction: Auction) {
+    if auction.stage is :open { @closes.add(auction.terms.closes_at) }
+  }
+}
 
 // A developer whom the agency has admitted to an auction.
 pub data Bidder { name: Text }
@@ -21,7 +32,7 @@ pub data SealedBid { offers: Offers, sealed_at: Moment, sequence: Text }
 
 // Bidders and bids are keyed by the auction's id and the member's.
 pub type State {
-  pub auctions: store.Table<Text, Auction> = store.Table(),
+  pub auctions: store.Table<Text, Auction, store.InMemory, AuctionIndexes> = store.Table(),
   pub bidders: store.Table<(Text, Text), Bidder> = store.Table(),
   pub bids: store.Table<(Text, Text), Private<SealedBid>> = store.Table(),
 }
@@ -46,6 +57,7 @@ pub fn State.open_auction(self, id: Str, now: Moment) -> Auction {
 
 pub State is saved_state.Stored {
   keeps_members = true
+  keeps_jobs = true
 
   fn rules(before: State, after: State, edit tx: Tx) {
     // A new table won't compile until it's listed here. Give it a rule, and test that in
@@ -63,6 +75,17 @@ pub State is saved_state.Stored {
     })
 
     tx.guard_rule("published terms never change", same_terms)
+
+    in_order = auctions.all_changes(
+      before.auctions,
+      (id, earlier, later) => match (earlier?.stage, later?.stage) {
+        (none, some(:open)) | (some(:closed), some(:awarded(_))) => true
+        (some(:open), some(:closed)) => not before.is_open(id, tx.now)
+        (old_stage, new_stage) => old_stage == new_stage
+      },
+    )
+
+    tx.guard_rule("an auction never closes early, and is awarded once", in_order)
 
     admitted_in_time = bidders.all_changes(before.bidders, ((id, _), _, later) => {
       later is not none and tx.role >= agency_role and before.is_open(id, tx.now)

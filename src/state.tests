@@ -84,3 +84,22 @@ test "a bid changes only after admission and before closing" {
   seal_for_ann(edit before)
   expect not is_allowed(before, "ann", withdraw_for_ann, elapsed: 1h)
 }
+
+fn can_move(from: Stage, to: Stage, elapsed: Duration) -> Bool {
+  var before = State {}
+  before.auctions.put("bank", Auction { terms: sample_terms(), stage: from })
+  moved = Auction { terms: sample_terms(), stage: to }
+  is_allowed(before, "agency", state => state.auctions.put("bank", moved), elapsed)
+}
+
+test "an auction never closes early, and is awarded once" {
+  expect can_move(:open, :closed, 1h) and can_move(:closed, :awarded([]), 1h)
+  expect not can_move(:open, :closed, 1h - 1ms)
+  expect not can_move(:open, :awarded([]), 1h)
+  expect not can_move(:closed, :open, 0s)
+
+  terms = sample_terms()
+  award = Award(terms, [], terms.site.plots[0], "ann", offer("west", 100, 5))
+  expect not can_move(:awarded([]), :awarded([award]), 1h)
+  expect not can_move(:awarded([award]), :closed, 1h)
+}
