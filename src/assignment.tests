@@ -1,3 +1,5 @@
+import random
+
 // Each row has one plot's price from each bidder, and 0 stands for no offer.
 fn winners_of(prices: List<List<Amount>>, limit: PlotLimit) -> List<Size>? {
   assign(
@@ -22,4 +24,29 @@ test "a new plot can move every winner" {
 test "there's no assignment if a plot would be left over" {
   expect winners_of([[9, 0], [7, 0]], 1) is none
   expect winners_of([[9, 8], [0, 0]], 2) is none
+}
+
+// Tries each bidder who has room for the first plot, and so on for the rest.
+fn most_revenue(prices: [List<Amount>], edit room: List<Int>) -> Amount? {
+  row = prices.first() else return 0
+  var best: Amount? = none
+  for bidder, price in row {
+    if price == 0 or room[bidder] == 0 { continue }
+    room[bidder] -= 1
+    if most_revenue(prices[1..], edit room) is some(rest) { best = max(best else 0, price + rest) }
+    room[bidder] += 1
+  }
+
+  best
+}
+
+// The bidders have barely enough room, so that chains of moves are long.
+test "no other winners would raise more" (seed: u32) {
+  var rng = random.new(seed)
+  (bidders, limit) = [(6, 1), (7, 1), (3, 2), (4, 2), (2, 3)][rng.below(5)]
+  prices = List.filled_by(6, _ => List.filled_by(bidders, _ => Amount(rng.below(12))))
+  paid =
+    winners_of(prices, limit).map(winners => List.filled_by(6, at => prices[at][winners[at]]).sum())
+  var room = List.filled(bidders, limit)
+  expect paid == most_revenue(prices, edit room)
 }

@@ -65,6 +65,7 @@ pub fn random_terms(edit rng: random.Rng) -> Terms {
   var cells = List.filled_by(12, cell => cell)
   rng.shuffle(edit cells)
   size = 1 + rng.below(5)
+  strongest = [3, 10, 100][rng.below(3)]  // Strong wakes leave few farms, so most are weak.
   site = Site {
     plots: cells[..size].map(cell => Plot {
       name: "p{cell}",
@@ -72,7 +73,10 @@ pub fn random_terms(edit rng: random.Rng) -> Terms {
       north: cell / 4 * 700,
     }),
     wind_from: Rose { n: 3, ne: 0, e: 9, se: 5, s: 13, sw: 35, w: 24, nw: 11 },
-    wake: Wake { loss_percent: Percentage(rng.below(101)), reach: 1_000 + rng.below(4_000) },
+    wake: Wake {
+      loss_percent: Percentage(rng.below(strongest + 1)),
+      reach: 1_000 + rng.below(4_000),
+    },
   }
 
   Terms {
