@@ -18,6 +18,7 @@ Decisions is jobs.Queue { name = "decisions" }
 // Auctions that close together take turns, which leaves the other cores to requests.
 const one_at_a_time = jobs.Options {
   max_concurrent: 1,
+  give_up: :not_ever,
   try_timeout: 5m,
   limits: tasks.Limits { cpu: :total(2m) },
 }

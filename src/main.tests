@@ -1,9 +1,11 @@
 // These tests run the real server on a simulated network, disk and clock. Each begins just after
 // 09:00 on 2027-03-01.
 import json
+import tasks
+import time
 import server/access_test { Customer }
 import server/request_search
-import server/scenarios { Reply, TestClient, anonymous, as_user, wait }
+import server/scenarios { Reply, TestClient, anonymous, as_user, move_clock, wait }
 import server/two_worlds
 import ./pricing { Offer }
 import ./samples { offer }
@@ -245,6 +247,94 @@ test "a tie goes to the earlier bid, and replacing a bid gives up its place" wit
 
     wait(1h)
     expect winners(auction) == if is_replaced { "west ann 100.00" } else { "west bo 100.00" }
+  })
+}
+
+test "setting the clock back doesn't reopen an auction" with scenarios {
+  with_server(() => {
+    agency = log_in("agency")
+    auction = announce(agency)
+    ann = admit(agency, auction, "ann")
+    wait(1h)
+    move_clock(-30m)
+    expect bid(ann, auction, [offer("west", 100, 0)]).text_at("error") == "closed"
+  })
+}
+
+test "a losing bid stays secret after the awards" with scenarios {
+  two_worlds.run(with_server, worlds => {
+    agency = log_in("agency")
+    auction = announce(agency)
+    (ann, bo) = (admit(agency, auction, "ann"), admit(agency, auction, "bo"))
+    _ = bid(bo, auction, [offer("west", 150, 5)])
+    _ = bo.delete("{auction}/bid")
+    _ = bid(bo, auction, [offer("west", 200, 5)])
+    _ = worlds.secretly(owner: ann, outsiders: [bo, agency, anonymous()], () => bid(ann, auction, [
+      offer("west", 100, 5),
+      offer("east", 49, 0),
+    ]))
+
+    wait(1h)
+    expect winners(auction) == "west bo 200.00"
+  })
+}
+
+fn wait_until_just_before_closing(auction: Str, margin: Duration) {
+  closes_at =
+    time.parse(anonymous().get(auction).text_at("terms.closes_at")) else panic("that's a time")
+  wait(closes_at - Clock.now() - margin)
+}
+
+// Three developers each bid for a plot of their own, at the same time.
+fn bid_at_once(developers: [TestClient], auction: Str, spacing: Duration) -> List<Reply> {
+  tasks.map_index(3, at => {
+    wait(spacing * at)
+    bid(developers[at], auction, [offer(plot_names[at], 100, 1)])
+  })
+}
+
+const plot_names: List<Text> = ["west", "middle", "east"]
+
+test "a bid that races with closing counts exactly if it was accepted" with scenarios {
+  with_server(() => {
+    agency = log_in("agency")
+    auction = announce(agency)
+    developers = ["ann", "bo", "cy"].map(name => admit(agency, auction, name))
+    wait_until_just_before_closing(auction, 1s + 1ms)
+    replies = simulate(only: [], () => bid_at_once(developers, auction, spacing: 1s))
+
+    wait(1m)
+    expect replies[0].status() == 204 and replies[2].status() == 409
+    for at, reply in replies {
+      expect reply.status() == if winners(auction).contains(plot_names[at]) { 204 } else { 409 }
+    }
+  })
+}
+
+test "whatever fails during bidding, an accepted bid counts" with scenarios {
+  with_server(() => {
+    agency = log_in("agency")
+    auction = announce(agency)
+    developers = ["ann", "bo", "cy"].map(name => admit(agency, auction, name))
+    replies = simulate(() => bid_at_once(developers, auction, spacing: 0s))
+
+    wait(1h)
+    for at, reply in replies {
+      if reply.end is :status(204) { expect winners(auction).contains(plot_names[at]) }
+    }
+  })
+}
+
+test "whatever fails during closing, the same awards are published" with scenarios {
+  with_server(() => {
+    agency = log_in("agency")
+    auction = announce(agency)
+    _ = bid(admit(agency, auction, "ann"), auction, [offer("west", 100, 1), offer("middle", 90, 1)])
+    wait_until_just_before_closing(auction, 1s)
+    simulate(() => wait(3s))
+
+    wait(15m)
+    expect winners(auction) == "west ann 100.00, middle ann 88.00"
   })
 }
 
