@@ -9,7 +9,7 @@ import server/saved_state { Tx }
 import ./access
 import ./layouts
 import ./pricing { Award }
-import ./state { State, database }
+import ./state { Auction, State, database }
 
 // Each job holds the id of a closed auction.
 data Decisions {}
@@ -31,10 +31,11 @@ pub fn add_jobs(edit router: http.Router<Text>) {
 }
 
 fn close(edit state: State, edit tx: Tx, id: Str) {
-  if not state.auctions.update(id, auction => { auction.stage = :closed }) {
-    panic("an auction is never removed")
-  }
+  auction = state.auctions.get(id) else panic("an auction is never removed")
+  is_due = auction.stage is :open and auction.terms.closes_at <= tx.now
+  if not is_due { panic("only an auction that's due is closed") }
 
+  state.auctions.put(id, Auction { ..auction, stage: :closed })
   Decisions {}.add(edit tx, id, id)
 }
 
@@ -45,7 +46,8 @@ fn decide(job: jobs.Job<Text>) -> List<Award> {
 }
 
 fn publish(edit state: State, edit _tx: Tx, id: Text, awards: List<Award>) {
-  if not state.auctions.update(id, auction => { auction.stage = :awarded(awards) }) {
-    panic("an auction is never removed")
-  }
+  auction = state.auctions.get(id) else panic("an auction is never removed")
+  if auction.stage is not :closed { panic("a job's result is saved once") }
+
+  state.auctions.put(id, Auction { ..auction, stage: :awarded(awards) })
 }

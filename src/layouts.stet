@@ -16,13 +16,8 @@ pub fn decide(terms: Terms, bids: [Bid]) -> List<Award> {
   // A winner pays exactly its bid, less its stated discounts for the farms actually awarded upwind.
   claim every award in result { was_offered(award, bids) }
   claim every award in result {
-    award.price
-      == award.offer.price
-        - award.offer.discount_per_step * steps_lost(
-          terms,
-          award.plot,
-          result.map(other => other.plot),
-        )
+    award.steps == steps_lost(terms, award.plot, result.map(other => other.plot))
+      and award.price == award.offer.price - award.offer.discount_per_step * award.steps
   }
 
   // No plot goes for less than the reserve, and no winner is charged more than it bid.
@@ -145,13 +140,8 @@ fn award_layout(terms: Terms, bids: [Bid], lots: [Frozen<Lot>]) -> List<Award> {
   claim result.map(award => award.plot) == lots.map(lot => lot.plot)
   claim every award in result { was_offered(award, bids) }
   claim every award in result {
-    award.price
-      == award.offer.price
-        - award.offer.discount_per_step * steps_lost(
-          terms,
-          award.plot,
-          result.map(other => other.plot),
-        )
+    award.steps == steps_lost(terms, award.plot, result.map(other => other.plot))
+      and award.price == award.offer.price - award.offer.discount_per_step * award.steps
   }
 
   claim every award in result { terms.reserve <= award.price <= award.offer.price }

@@ -41,8 +41,9 @@ pub State is store.Tables
 
 pub const database = saved_state.Database<State>.new()
 
+// The rules test this, and not `Auction.is_open`, so that they'd catch a slip in that.
 fn State.is_open(self, id: Str, now: Moment) -> Bool {
-  @auctions.get(id) is some(auction) and auction.is_open(now)
+  @auctions.get(id) is some(auction) and auction.stage is :open and now < auction.terms.closes_at
 }
 
 // Fails with 404 if there's no such auction, and with 409 if it has closed.
@@ -74,7 +75,8 @@ pub State is saved_state.Stored {
       earlier is none or earlier?.terms == later?.terms
     })
 
-    tx.guard_rule("published terms never change", same_terms)
+    kept_same_terms = tx.keeps_rule("published terms never change", same_terms)
+    proved require kept_same_terms
 
     in_order = auctions.all_changes(
       before.auctions,
@@ -85,7 +87,8 @@ pub State is saved_state.Stored {
       },
     )
 
-    tx.guard_rule("an auction never closes early, and is awarded once", in_order)
+    kept_in_order = tx.keeps_rule("an auction never closes early, and is awarded once", in_order)
+    proved require kept_in_order
 
     admitted_in_time = bidders.all_changes(before.bidders, ((id, _), _, later) => {
       later is not none and tx.role >= agency_role and before.is_open(id, tx.now)
@@ -97,12 +100,15 @@ pub State is saved_state.Stored {
       member == tx.user_id and (later is none or later?.owner == member)
     })
 
-    tx.guard_rule("only its developer changes a bid", own_bids)
+    kept_own_bids = tx.keeps_rule("only its developer changes a bid", own_bids)
+    proved require kept_own_bids
 
     bid_in_time = bids.all_changes(before.bids, ((id, member), _, _) => {
       before.bidders.has((id, member)) and before.is_open(id, tx.now)
     })
 
-    tx.guard_rule("a bid changes only after admission and before closing", bid_in_time)
+    kept_bid_in_time =
+      tx.keeps_rule("a bid changes only after admission and before closing", bid_in_time)
+    proved require kept_bid_in_time
   }
 }
