@@ -23,3 +23,14 @@ SPEC.md is silent on these. Each says what was decided for now.
 5. Nobody else sees my bid, not even the agency, apart from the offers that win.
 6. Only I can change my bid, and only before closing.
 7. Published terms and awards never change.
+
+## Other rules
+- A bid needn't cover every plot. Its offers stand alone, so a developer may win any of them.
+- An offer below the reserve is accepted, and never wins.
+- Replacing a bid replaces all of its offers, and gives up its place in a tie.
+- A bid that arrives exactly at `closes_at` is too late.
+- If the server is down at closing, the auction is decided when it's back. Bidding isn't extended.
+- An empty plot's `buffer_for` names the awarded plots that a farm there would take wind from. It
+  doesn't say whether anyone bid for it.
+- The agency's accounts can't bid.
+- An account can't be deleted or renamed, and there's no password reset.

@@ -2,3 +2,108 @@
 
 An HTTP service that awards offshore wind plots from sealed bids, whose values fall when another
 farm is built upwind.
+
+An agency enters a map and its winds. Developers seal a price for each plot that they want, and a
+discount for every step of lost wind. At closing the service compares every layout, including those
+with empty buffer plots, and publishes the one that raises the most, with each discount explained.
+
+## Running it
+
+    stet build
+    AGENCY_NAME=agency AGENCY_PASSWORD='a long password' tmp/main
+
+Those two settings create the agency's account. It listens on `HOST`:`PORT` (127.0.0.1:8080), and
+saves its data in the folder `DATA` (data). The files aren't encrypted, so whoever can read them can
+read the bids.
+
+This runs an auction that closes in ten seconds:
+
+```sh
+url=127.0.0.1:8080
+field() { python3 -c "import json, sys; print(json.load(sys.stdin)['$1'])"; }
+agency=$(curl -s $url/login --json '{"name": "agency", "password": "a long password"}' | field token)
+gale=$(curl -s $url/join --json '{"name": "gale", "password": "another password"}' | field token)
+
+id=$(curl -s $url/auctions --oauth2-bearer $agency --json '{
+  "title": "Outer Bank", "closes_at": "'$(date -u -d '10 seconds' +%FT%TZ)'",
+  "step_percent": 5, "reserve": 50, "plot_limit": 3,
+  "site": {
+    "plots": [{"name": "A", "east": 0, "north": 0},
+              {"name": "B", "east": 1000, "north": 0},
+              {"name": "C", "east": 2000, "north": 0}],
+    "wind_from": {"w": 75, "n": 25},
+    "wake": {"loss_percent": 40, "reach": 2500}}}' | field id)
+
+curl -s -X PUT $url/auctions/$id/bidders/gale --oauth2-bearer $agency
+curl -s -X PUT $url/auctions/$id/bid --oauth2-bearer $gale --json '{"offers": [
+  {"plot": "A", "price": 200, "discount_per_step": 20},
+  {"plot": "B", "price": 80, "discount_per_step": 10},
+  {"plot": "C", "price": 200, "discount_per_step": 20}]}'
+
+sleep 11
+curl -s $url/auctions/$id/awards
+```
+
+A and C are awarded. B stays empty, since it would pay 50 and take 60 more off C. C's award says:
+
+> gale bid 200.00 for C, which loses 6.00% of its wind (6.00% to A). That is 1 whole step of 5.00%
+> at 20.00 each, so it gets 20.00 off and pays 180.00.
+
+## Routes
+
+| Route | Who | What it does |
+|-|-|-|
+| `POST /join`, `POST /login` | anyone | Signs a developer up, or logs in, and returns a `token` |
+| `POST /logout` | signed in | Ends that token's session |
+| `POST /auctions` | agency | Announces an auction |
+| `GET /auctions` | anyone | Lists auctions, newest first, `?limit=50` at a time. Pass a page's `next` as `from` |
+| `GET /auctions/:id` | anyone | Shows the `terms`, the `status` (open, closed or awarded), and in `shadows` what each farm would take from each plot |
+| `PUT /auctions/:id/bidders/:name` | agency | Admits a developer, before closing |
+| `GET /auctions/:id/bidders` | agency | Lists who is admitted |
+| `PUT`, `DELETE /auctions/:id/bid` | admitted developer | Seals, replaces or withdraws its bid, before closing |
+| `GET /auctions/:id/bid` | developer | Shows its own bid |
+| `GET /auctions/:id/awards` | anyone | Shows the awards and the empty plots, or 409 until they're published |
+| `GET /healthz` | anyone | Says that the server is up |
+
+A refusal looks like `{"error": "closed", "message": "this auction has closed"}`.
+
+An auction has at most 16 plots and 100 bidders, and at that size is decided in about two seconds.
+Amounts and percentages have up to two decimal places, and an amount is at most a trillion.
+
+## How an auction is decided
+
+1. **Lost wind.** Positions and `reach` are in meters. `wind_from` gives percentages for `n`, `ne`,
+   `e`, `se`, `s`, `sw`, `w` and `nw`, which add up to 100. Seen from a plot, a farm is upwind for the
+   one of those that's nearest to its bearing. It takes
+   `that direction's share × loss_percent × (1 − distance / reach)` of the plot's wind, and nothing
+   beyond `reach`. The distance is rounded down to a meter, and the loss to 0.01%. Losses to several
+   farms add up, to at most 100%.
+2. **Price.** An offer loses its `discount_per_step` for each whole `step_percent` of lost wind.
+3. **Awards.** The outcome with the greatest total price wins, among those where every price is at
+   least `reserve`, and nobody has more than `plot_limit` plots.
+4. **Ties.** The first plot in the map's list where two such outcomes differ decides. An earlier bid
+   beats a later one, and any bid beats an empty plot.
+
+## What's proved, and what's tested
+
+Proved of every set of awards that's worked out (src/layouts.stet):
+- Each winner pays its own offer for that plot, less its stated discount for each whole step of wind
+  that's lost to the awarded farms.
+- No price is below the reserve, or above the offer.
+- No developer receives more plots than the limit, and no plot is awarded twice.
+
+Proved of every route and job, trusting the library's store and sign-in (src/state.stet,
+src/access.stet, src/main.stet):
+- Only its developer changes a bid, and only after admission and before closing.
+- An auction never closes early or reopens, and its terms and awards never change.
+- A stored bid is only read for its own developer, or to decide an auction that has closed.
+
+Checked as each change is saved, and tested: only the agency announces auctions and admits bidders.
+
+Only tested:
+- That the awards raise the most, and how ties go. The proofs would allow awarding nothing, so small
+  auctions are compared with a search of every outcome, and the largest with a known answer.
+- How much wind one farm takes from one plot.
+- That closing gathers the right bids, and publishes and explains what was worked out, even through
+  crashes and races.
+- That no reply gives away a sealed or losing bid.

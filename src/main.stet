@@ -53,7 +53,7 @@ fn main() {
     members.add_admin_from_env("AGENCY_NAME", "AGENCY_PASSWORD", database, agency_role)
 
     // Up to four cores serve requests. They share what's provided above, and each has its own
-    // copy of anything that's created inside this call (`stet doc SERVICE.cores`).
+    // copy of anything that's created inside this call.
     cores.each(config.core_count(port), _ => {
       http.serve(
         host,
