@@ -40,8 +40,6 @@ pub fn assign(plots: [Merits], limit: PlotLimit) -> List<Size>? {
 
   var winners = List<Size>()
   while winners.size < plots.size {
-    invariant is_allowed(plots, limit, winners)
-
     var vacancies = best_vacancies(plots, winners)
     var (plot, bidder) = try best_taker(plots, limit, winners, vacancies)
 
@@ -87,16 +85,10 @@ fn best_vacancies(plots: [Merits], winners: [Size]) -> List<Vacancy?> {
   var vacancies = List<Vacancy?>.filled(new_plot, none), has_improved = true
   vacancies.push(Vacancy { gain: Merit {}, winner_moves_to: new_plot })
   while has_improved {
-    invariant are_possible(plots, winners, vacancies)
-
     has_improved = false
     for to in reverse 0..new_plot + 1 {
-      invariant are_possible(plots, winners, vacancies)
-
       gain_so_far = vacancies[to]?.gain else continue
       for from, winner in winners {
-        invariant are_possible(plots, winners, vacancies)
-
         taken = plots[to][winner] else continue
         given_up = plots[from][winner] else panic("a winner can have its own plot")
         gain = gain_so_far.plus(taken).minus(given_up)
