@@ -279,10 +279,10 @@ test "a losing bid stays secret after the awards" with scenarios {
   })
 }
 
-fn wait_until_just_before_closing(auction: Str, margin: Duration) {
+fn time_to_closing(auction: Str) -> Duration {
   closes_at =
     time.parse(anonymous().get(auction).text_at("terms.closes_at")) else panic("that's a time")
-  wait(closes_at - Clock.now() - margin)
+  closes_at - Clock.now()
 }
 
 // Three developers each bid for a plot of their own, at the same time.
@@ -300,7 +300,7 @@ test "a bid that races with closing counts exactly if it was accepted" with scen
     agency = log_in("agency")
     auction = announce(agency)
     developers = ["ann", "bo", "cy"].map(name => admit(agency, auction, name))
-    wait_until_just_before_closing(auction, 1s + 1ms)
+    wait(time_to_closing(auction) - 1s - 1ms)
     replies = simulate(only: [], () => bid_at_once(developers, auction, spacing: 1s))
 
     wait(1m)
@@ -318,7 +318,7 @@ test "whatever fails during bidding, an accepted bid counts" with scenarios {
     developers = ["ann", "bo", "cy"].map(name => admit(agency, auction, name))
     replies = simulate(() => bid_at_once(developers, auction, spacing: 0s))
 
-    wait(1h)
+    wait(time_to_closing(auction) + 1s)  // A fault may have set the clock back.
     for at, reply in replies {
       if reply.end is :status(204) { expect winners(auction).contains(plot_names[at]) }
     }
@@ -330,7 +330,7 @@ test "whatever fails during closing, the same awards are published" with scenari
     agency = log_in("agency")
     auction = announce(agency)
     _ = bid(admit(agency, auction, "ann"), auction, [offer("west", 100, 1), offer("middle", 90, 1)])
-    wait_until_just_before_closing(auction, 1s)
+    wait(time_to_closing(auction) - 1s)
     simulate(() => wait(3s))
 
     wait(15m)
