@@ -49,8 +49,46 @@ fn Plot.differs_from(self, other: Plot) -> Bool {
   @name != other.name and (@east, @north) != (other.east, other.north)
 }
 
+// The compass points, each with a step in its direction. Only claims use them.
+pub table Point | east: Int | north: Int {
+  n             | 0         | 1
+  ne            | 1         | 1
+  e             | 1         | 0
+  se            | 1         | -1
+  s             | 0         | -1
+  sw            | -1        | -1
+  w             | -1        | 0
+  nw            | -1        | 1
+}
+
+// This is positive if the offset leads toward this point, and negative if it leads away.
+spec fn Point.along(self, east: Int, north: Int) -> Int { east * @east + north * @north }
+
+// The offset's bearing is within 22.5° of this point: across / along <= tan 22.5° = √2 - 1.
+spec fn Point.is_nearest_to(self, east: Int, north: Int) -> Bool {
+  (along, across) = (@along(east, north), (east * @north - north * @east).abs())
+  along > 0 and (along + across) * (along + across) <= 2 * along * along
+}
+
+spec fn Rose.share(self, point: Point) -> Percent {
+  match point {
+    :n => @n
+    :ne => @ne
+    :e => @e
+    :se => @se
+    :s => @s
+    :sw => @sw
+    :w => @w
+    :nw => @nw
+  }
+}
+
 // Returns how often the wind blows from the compass point that's nearest to this bearing.
 fn Rose.share_from(self, east: Int, north: Int) -> Percent {
+  claim if (east, north) != (0, 0) {
+    any point: Point { point.is_nearest_to(east, north) and result == @share(point) }
+  }
+
   // A bearing is within 22.5° of an axis if short / long < tan 22.5°, which is √2 - 1. That's
   // irrational, so no bearing is ever halfway between two points.
   (short, long) = (min(east.abs(), north.abs()), max(east.abs(), north.abs()))
@@ -71,6 +109,26 @@ fn Rose.share_from(self, east: Int, north: Int) -> Percent {
 pub fn Site.loss(self, plot: Plot, farm: Plot) -> Percent {
   claim result <= @wake.loss_percent
   claim if plot == farm { result == 0 }
+
+  // This is the published rule.
+  spec to_east = farm.east - plot.east
+  spec to_north = farm.north - plot.north
+  spec reach_left = max(@wake.reach - (to_east * to_east + to_north * to_north).isqrt(), 0)
+  claim if (to_east, to_north) != (0, 0) {
+    any point: Point {
+      point.is_nearest_to(to_east, to_north)
+        and result.units
+          == @wind_from.share(point).units * @wake.loss_percent.units * reach_left
+            / (@wake.reach * 10_000)
+    }
+  }
+
+  // A farm that's never upwind of the plot takes nothing from it.
+  claim if result > 0 {
+    any point: Point {
+      @wind_from.share(point) > 0 and point.along(to_east, to_north) > 0
+    }
+  }
 
   (east, north) = (farm.east - plot.east, farm.north - plot.north)
   distance = (east * east + north * north).isqrt()
