@@ -20,6 +20,11 @@ pub fn decide(terms: Terms, bids: [Bid]) -> List<Award> {
       and award.price == award.offer.price - award.offer.discount_per_step * award.steps
   }
 
+  // Each discount is explained by the farms that are awarded.
+  claim every award in result {
+    award.is_explained_by(terms, result.map(other => other.plot))
+  }
+
   // No plot goes for less than the reserve, and no winner is charged more than it bid.
   claim every award in result { terms.reserve <= award.price <= award.offer.price }
 
@@ -142,6 +147,10 @@ fn award_layout(terms: Terms, bids: [Bid], lots: [Frozen<Lot>]) -> List<Award> {
   claim every award in result {
     award.steps == steps_lost(terms, award.plot, result.map(other => other.plot))
       and award.price == award.offer.price - award.offer.discount_per_step * award.steps
+  }
+
+  claim every award in result {
+    award.is_explained_by(terms, result.map(other => other.plot))
   }
 
   claim every award in result { terms.reserve <= award.price <= award.offer.price }

@@ -1,7 +1,7 @@
 // What a developer offers for a plot, and what it pays if it wins.
 import json { Json }
 import ./terms { Amount, Money, Terms }
-import ./wind { Percent, Plot, PlotName, max_plots }
+import ./wind { Percent, Plot, PlotName, Site, max_plots }
 
 pub data Offer { plot: PlotName, price: Money, discount_per_step: Money }
 pub Offer is Json
@@ -26,6 +26,25 @@ pub fn Offer.price_after(self, steps: Steps) -> Amount { @price - @discount_per_
 pub data UpwindFarm { plot: PlotName, lost_percent: Percent }
 pub UpwindFarm is Json
 
+// `listed` has each of these farms that takes wind from `plot`, with the amount, and no others.
+spec fn lists_upwind_farms(listed: [UpwindFarm], site: Site, plot: Plot, farms: [Plot]) -> Bool {
+  upwind = farms.filter(farm => site.loss(plot, farm) > 0)
+  listed.size == upwind.size and every at, farm in upwind {
+    listed[at].plot == farm.name and listed[at].lost_percent == site.loss(plot, farm)
+  }
+}
+
+fn upwind_farms(site: Site, plot: Plot, farms: [Plot]) -> List<UpwindFarm> {
+  claim lists_upwind_farms(result, site, plot, farms)
+  claim result.sum(farm => farm.lost_percent.units)
+    == farms.sum(farm => site.loss(plot, farm).units)
+
+  proof filter_sum(farms, farm => site.loss(plot, farm) > 0, farm => site.loss(plot, farm).units)
+  farms
+    .filter(farm => site.loss(plot, farm) > 0)
+    .map(farm => UpwindFarm { plot: farm.name, lost_percent: site.loss(plot, farm) })
+}
+
 // A plot's winner and price, with each figure that leads from the offer to that price.
 pub data Award {
   plot: Plot,
@@ -37,15 +56,22 @@ pub data Award {
   price: Amount,
 }
 
+// The award lists the farms that take its wind. Their amounts add up to its lost wind, and that
+// gives its steps.
+pub spec fn Award.is_explained_by(self, terms: Terms, farms: [Plot]) -> Bool {
+  lists_upwind_farms(@upwind, terms.site, @plot, farms)
+    and @lost_percent.units == min(@upwind.sum(farm => farm.lost_percent.units), 10_000)
+    and terms.step_percent * @steps <= @lost_percent < terms.step_percent * (@steps + 1)
+}
+
 // Works out what `offer` comes to when `farms` are the plots that are awarded.
 pub fn Award.new(terms: Terms, farms: [Plot], plot: Plot, developer: Str, offer: Offer) -> Award {
   claim result.plot == plot and result.developer == developer and result.offer == offer
   claim result.steps == steps_lost(terms, plot, farms)
   claim result.price == offer.price - offer.discount_per_step * result.steps
+  claim result.is_explained_by(terms, farms)
 
-  upwind = farms
-    .map(farm => UpwindFarm { plot: farm.name, lost_percent: terms.site.loss(plot, farm) })
-    .filter(farm => farm.lost_percent > 0)
+  upwind = upwind_farms(terms.site, plot, farms)
   lost_percent = terms.site.total_loss(plot, farms)
   steps = steps_lost(terms, plot, farms)
   Award { plot, developer, offer, upwind, lost_percent, steps, price: offer.price_after(steps) }

@@ -1,4 +1,5 @@
 import ./samples { offer, sample_terms }
+import ./wind { Wake }
 
 // Awards the east plot to Ann, when the plots at these positions get farms.
 fn east_among(positions: [Size], terms: Terms = sample_terms()) -> Award {
@@ -15,6 +16,16 @@ test "a discount is explained farm by farm" {
 test "empty plots earn no discount" {
   expect east_among([2]).explanation(sample_terms())
     == "ann bid 100.00 for east, which loses no wind, and pays 100.00."
+}
+
+test "an explanation shows each farm's full share, though no more than all the wind is lost" {
+  var terms = sample_terms()
+  terms.site.wake = Wake { loss_percent: 100, reach: 10_000 }
+  expect east_among([0, 1, 2], terms)
+    .explanation(terms)
+    .contains(
+      "loses 100.00% of its wind (80.00% to west, 90.00% to middle). That is 20 whole steps"
+    )
 }
 
 test "only a whole step earns a discount" {

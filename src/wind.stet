@@ -107,6 +107,7 @@ fn Rose.share_from(self, east: Int, north: Int) -> Percent {
 
 // Returns the share of all its wind that `plot` loses to a farm on `farm`, rounded down.
 pub fn Site.loss(self, plot: Plot, farm: Plot) -> Percent {
+  claim never panics
   claim result <= @wake.loss_percent
   claim if plot == farm { result == 0 }
 
