@@ -3,7 +3,7 @@ import error
 import server/http { SignedIn }
 import server/private_rows
 import server/saved_state { Tx }
-import ./layouts { Bid }
+import ./pricing { Bid }
 import ./state { Auction, SealedBid, State }
 import ./terms { Terms }
 

@@ -1,11 +1,12 @@
 // Decides an auction, by comparing every layout. A layout is a choice of plots to build on. It
 // fixes each plot's lost wind, and so every price, which leaves only the winners to choose.
+part proofs/layouts
+
 import ./assignment { Merit, Merits, assign, can_have }
-import ./pricing { Award, Offer, Offers, steps_lost }
+import ./fairness { are_fair, are_in_map_order, was_offered }
+import ./pricing { Award, Bid, Offer, steps_lost }
 import ./terms { Terms, max_bidders }
 import ./wind { Plot, max_plots }
-
-pub data Bid { developer: Text, offers: Offers }
 
 // Returns the awards that raise the most, in the map's order. `bids` are in the order that they
 // were sealed. Of two outcomes that raise the same, the first plot where they differ decides: an
@@ -39,22 +40,21 @@ pub fn decide(terms: Terms, bids: [Bid]) -> List<Award> {
     every j in 0..i { result[i].plot.name != result[j].plot.name }
   }
 
+  // So the store will take them.
+  claim are_fair(terms, bids, result)
+
   lots = List.filled_by(
     terms.site.plots.size,
     position => Frozen.of(Lot(terms.site.plots[position], position, bids)),
   )
-  award_layout(terms, bids, lots_in(best_layout(terms, lots), lots))
+  layout = best_layout(terms, lots)
+  proof layout_is_in_map_order(layout, lots, terms.site.plots)
+  award_layout(terms, bids, lots_in(layout, lots))
 }
 
 fn has_one_bid_each(bids: [Bid]) -> Bool {
   every i in 0..bids.size {
     every j in 0..i { bids[i].developer != bids[j].developer }
-  }
-}
-
-spec fn was_offered(award: Award, bids: [Bid]) -> Bool {
-  award.offer.plot == award.plot.name and any bid in bids {
-    bid.developer == award.developer and bid.offers.has(award.offer)
   }
 }
 
@@ -103,10 +103,12 @@ fn Lot.merits(self, terms: Terms, farms: [Plot]) -> Merits {
 }
 
 // A layout has one bit for each position, which is set if that plot gets a farm.
+fn has_farm(layout: Size, position: Position) -> Bool { ((layout >> position) & 1) == 1 }
+
 fn lots_in(layout: Size, lots: [Frozen<Lot>]) -> List<Frozen<Lot>> {
   claim if are_apart(lots) { are_apart(result) }
 
-  lots.filter(lot => ((layout >> lot.position) & 1) == 1)
+  lots.filter(lot => has_farm(layout, lot.position))
 }
 
 spec fn are_apart(lots: [Frozen<Lot>]) -> Bool {

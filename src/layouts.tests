@@ -1,5 +1,6 @@
 import random
 import ./model { Sale, plain_decide, random_bids, random_terms }
+import ./pricing { Offers }
 import ./samples { offer, sample_terms }
 
 fn bid(developer: Str, offers: Offers) -> Bid { Bid { developer, offers } }

@@ -3,7 +3,7 @@
 // checks.
 import math { pi }
 import random
-import ./layouts { Bid }
+import ./pricing { Bid }
 import ./samples { offer, sample_terms }
 import ./terms { Amount, Terms }
 import ./wind { Percentage, Plot, Rose, Site, Wake }

@@ -10,6 +10,8 @@ pub type Offers = List<Offer>
   where 1 <= it.size <= max_plots and it.all(a => it.count(b => a.plot == b.plot) == 1),
     "must be 1 to 16 offers, each for a different plot"
 
+pub data Bid { developer: Text, offers: Offers }
+
 pub type Steps = Int where 0 <= it <= 10_000
 
 // Returns how many whole steps of wind `plot` loses to these farms.

@@ -1,0 +1,32 @@
+// The published rules, as a test of any list of awards. It knows nothing of how they were found.
+import ./pricing { Award, Bid, steps_lost }
+import ./terms { Terms }
+import ./wind { Plot }
+
+// Returns whether these awards keep the rules on the price, the reserve and the plot limit. They
+// have to be for different plots of the map, in its order.
+pub fn are_fair(terms: Terms, bids: [Bid], awards: [Award]) -> Bool {
+  claim never panics
+
+  farms = awards.map(award => award.plot)
+  are_in_map_order(farms, terms.site.plots) and awards.all(award => {
+    was_offered(award, bids)
+      and has_exact_price(award, terms, farms)
+      and award.price >= terms.reserve
+      and awards.count(other => other.developer == award.developer) <= terms.plot_limit
+  })
+}
+
+pub fn are_in_map_order(farms: [Plot], plots: [Plot]) -> Bool {
+  farms == plots.filter(plot => farms.has(plot))
+}
+
+pub fn was_offered(award: Award, bids: [Bid]) -> Bool {
+  award.offer.plot == award.plot.name
+    and bids.any(bid => bid.developer == award.developer and bid.offers.has(award.offer))
+}
+
+fn has_exact_price(award: Award, terms: Terms, farms: [Plot]) -> Bool {
+  award.steps == steps_lost(terms, award.plot, farms)
+    and award.price == award.offer.price - award.offer.discount_per_step * award.steps
+}
