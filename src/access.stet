@@ -27,18 +27,56 @@ pub fn own_bid(state: State, caller: SignedIn<Text>, id: Str) -> SealedBid? {
 // Returns a closed auction's terms, and all of its bids in the order that they were sealed.
 pub fn open_bids(state: State, id: Str) -> (Terms, List<Bid>) {
   claim state.auctions.row(id) is some(closed) and closed.stage is not :open
+  claim state.auctions.row(id)?.terms == result.0
+  claim any keys: List<BidKey> {
+    are_keys_in_order(keys, state, id)
+      and keys.size == result.1.size
+      and every at, bid in result.1 {
+        state.bidders.row(keys[at])?.name == bid.developer
+          and sealed_under(state, keys[at])?.offers == bid.offers
+      }
+  }
 
   auction = state.auctions.get(id) else panic("an auction is never removed")
   if auction.stage is :open { panic("bids stay sealed until closing") }
 
-  var opened = List<(Text, Bid)>()
-  for row in state.bids.all().under(id) {
-    sealed = row.value()
-    bid = sealed.read(private_rows.read_as(sealed.owner)) else panic("an owner can read its row")
-    bidder = state.bidders.get(row.key()) else panic("only an admitted developer has a bid")
-    opened.push((bid.sequence, Bid { developer: bidder.name, offers: bid.offers }))
-  }
+  bids = keys_in_order(state, id).map(key => {
+    bidder = state.bidders.get(key) else panic("only an admitted developer has a bid")
+    Bid { developer: bidder.name, offers: unseal(state, key).offers }
+  })
 
-  opened.sort_by(((sequence, _)) => sequence[..])
-  (auction.terms, opened.map(((_, bid)) => bid))
+  (auction.terms, bids)
+}
+
+type BidKey = (Text, Text)
+
+// These are the keys of all of this auction's bids and no others, once each, the earliest first.
+spec fn are_keys_in_order(keys: [BidKey], state: State, id: Str) -> Bool {
+  (every key: BidKey {
+    keys.has(key) == (key.0 == id and state.bids.row(key) is not none)
+  })
+    and keys.all_distinct(key => key)
+    and every at in 1..keys.size {
+      sealed_under(state, keys[at - 1]) is some(earlier)
+        and sealed_under(state, keys[at]) is some(later)
+        and earlier.sequence <= later.sequence
+    }
+}
+
+spec fn sealed_under(state: State, key: BidKey) -> SealedBid? {
+  sealed = try state.bids.row(key)
+  sealed.read(private_rows.read_as(sealed.owner))
+}
+
+fn keys_in_order(state: State, id: Str) -> List<BidKey> {
+  claim are_keys_in_order(result, state, id)
+
+  state.bids.keys_in(:under(id)).sorted_by(key => unseal(state, key).sequence)
+}
+
+fn unseal(state: State, key: BidKey) -> SealedBid {
+  claim sealed_under(state, key) == result
+
+  sealed = state.bids.get(key) else panic("a listed key has a row")
+  sealed.read(private_rows.read_as(sealed.owner)) else panic("an owner can read its row")
 }
