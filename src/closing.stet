@@ -7,9 +7,11 @@ import server/http
 import server/jobs
 import server/saved_state { Tx }
 import ./access
+import ./fairness { are_right }
 import ./layouts
-import ./pricing { Award }
+import ./pricing { Award, Bid }
 import ./state { Auction, State, database }
+import ./terms { Terms }
 
 // Each job holds the id of a closed auction.
 data Decisions {}
@@ -39,15 +41,26 @@ fn close(edit state: State, edit tx: Tx, id: Str) {
   Decisions {}.add(edit tx, id, id)
 }
 
-fn decide(job: jobs.Job<Text>) -> List<Award> {
+// Awards, and what they were worked out from.
+type Decision { terms: Terms, bids: List<Bid>, awards: List<Award> }
+  claim are_right(@terms, @bids, @awards)
+
+fn Decision.new(terms: Terms, bids: [Bid]) -> Decision {
+  Decision { terms, bids, awards: layouts.decide(terms, bids) }
+}
+
+fn decide(job: jobs.Job<Text>) -> Decision {
   (terms, bids) = access.open_bids(database.state(), job.value)
-  cores.compute(() => layouts.decide(terms, bids))
+  cores.compute(() => Decision(terms, bids))
     else fail error.unavailable("the search was interrupted")
 }
 
-fn publish(edit state: State, edit _tx: Tx, id: Text, awards: List<Award>) {
+fn publish(edit state: State, edit _tx: Tx, id: Text, decision: Decision) {
   auction = state.auctions.get(id) else panic("an auction is never removed")
   if auction.stage is not :closed { panic("a job's result is saved once") }
 
-  state.auctions.put(id, Auction { ..auction, stage: :awarded(awards) })
+  (terms, bids) = access.open_bids(state, id)
+  if terms != decision.terms or bids != decision.bids { panic("closing fixes the terms and bids") }
+
+  state.auctions.put(id, Auction { ..auction, stage: :awarded(decision.awards) })
 }

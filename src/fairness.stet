@@ -3,6 +3,14 @@ import ./pricing { Award, Bid, steps_lost }
 import ./terms { Terms }
 import ./wind { Plot }
 
+// The awards are fair, and each discount is explained by the farms that are awarded.
+pub spec fn are_right(terms: Terms, bids: [Bid], awards: [Award]) -> Bool {
+  are_fair(terms, bids, awards)
+    and (every award in awards {
+      award.is_explained_by(terms, awards.map(other => other.plot))
+    })
+}
+
 // Returns whether these awards keep the rules on the price, the reserve and the plot limit. They
 // have to be for different plots of the map, in its order.
 pub fn are_fair(terms: Terms, bids: [Bid], awards: [Award]) -> Bool {

@@ -3,7 +3,7 @@
 part proofs/layouts
 
 import ./assignment { Merit, Merits, assign, can_have }
-import ./fairness { are_fair, are_in_map_order, was_offered }
+import ./fairness { are_in_map_order, are_right, was_offered }
 import ./pricing { Award, Bid, Offer, steps_lost }
 import ./terms { Terms, max_bidders }
 import ./wind { Plot, max_plots }
@@ -40,8 +40,8 @@ pub fn decide(terms: Terms, bids: [Bid]) -> List<Award> {
     every j in 0..i { result[i].plot.name != result[j].plot.name }
   }
 
-  // So the store will take them.
-  claim are_fair(terms, bids, result)
+  // This is what the store asks of them.
+  claim are_right(terms, bids, result)
 
   lots = List.filled_by(
     terms.site.plots.size,

@@ -16,11 +16,11 @@ import ./awards
 import ./bidders
 import ./bids
 import ./closing
-import ./state { agency_role, database }
+import ./state { State, agency_role, database }
 
 // A sealed bid is only read for its own developer, or to decide its auction.
 claim never uses private_rows.read_as except [access.own_bid, access.open_bids]
-claim never uses access.open_bids except [closing.decide]
+claim never uses access.open_bids except [closing.decide, closing.publish, State.rules]
 
 fn add_routes(edit router: http.Router<Text>) {
   accounts.add_routes(edit router)

@@ -3,6 +3,8 @@ import error
 import server/private_rows { Private }
 import server/saved_state { Tx }
 import server/store
+import ./access
+import ./fairness { are_fair, are_right }
 import ./pricing { Award, Offers }
 import ./terms { Terms }
 
@@ -56,6 +58,16 @@ pub fn State.open_auction(self, id: Str, now: Moment) -> Auction {
   auction
 }
 
+// Any new awards are right for that auction's terms and sealed bids.
+spec fn adds_right_awards(before: State, after: State) -> Bool {
+  every id: Text {
+    if before.auctions.row(id)?.stage is some(:closed)
+        and after.auctions.row(id)?.stage is some(:awarded(awards)) {
+      if access.open_bids(before, id) returns (terms, bids) { are_right(terms, bids, awards) }
+    }
+  }
+}
+
 pub State is saved_state.Stored {
   keeps_members = true
   keeps_jobs = true
@@ -89,6 +101,20 @@ pub State is saved_state.Stored {
 
     kept_in_order = tx.keeps_rule("an auction never closes early, and is awarded once", in_order)
     proved require kept_in_order
+
+    fair_awards = auctions.all_changes(before.auctions, (id, earlier, later) => {
+      (some(:closed), some(:awarded(awards))) = (earlier?.stage, later?.stage) else return true
+      (terms, opened) = access.open_bids(before, id)
+      are_fair(terms, opened, awards)
+    })
+
+    kept_fair_awards = tx.keeps_rule("awards are fair to the sealed bids", fair_awards)
+    proved require kept_fair_awards
+
+    // This is only proved, and never runs.
+    if not tx.skips_proof {
+      proved require adds_right_awards(before, after)
+    }
 
     admitted_in_time = bidders.all_changes(before.bidders, ((id, _), _, later) => {
       later is not none and tx.role >= agency_role and before.is_open(id, tx.now)

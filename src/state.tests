@@ -1,5 +1,6 @@
 // These tests break each rule in `State.rules` on purpose. The routes never do, so nothing else
 // would notice if a rule were weakened or removed.
+import ./pricing { Offer }
 import ./samples { offer, sample_terms }
 
 // Returns whether the rules let this user make this edit. The sample auction closes after an hour.
@@ -102,4 +103,23 @@ test "an auction never closes early, and is awarded once" {
   award = Award(terms, [], terms.site.plots[0], "ann", offer("west", 100, 5))
   expect not can_move(:awarded([]), :awarded([award]), 1h)
   expect not can_move(:awarded([award]), :closed, 1h)
+}
+
+fn can_award(before: State, developer: Str, offered: Offer) -> Bool {
+  terms = sample_terms()
+  award = Award(terms, terms.site.plots[..1], terms.site.plots[0], developer, offered)
+  var closed = copy before
+  closed.auctions.put("bank", Auction { terms, stage: :closed })
+  awarded = Auction { terms, stage: :awarded([award]) }
+  is_allowed(closed, "", state => state.auctions.put("bank", awarded), elapsed: 1h)
+}
+
+test "awards are fair to the sealed bids" {
+  var before = with_ann_admitted()
+  expect not can_award(before, "Ann", offer("west", 100, 5))
+
+  seal_for_ann(edit before)
+  expect can_award(before, "Ann", offer("west", 100, 5))
+  expect not can_award(before, "Ann", offer("west", 101, 5))
+  expect not can_award(before, "Bo", offer("west", 100, 5))
 }
