@@ -3,11 +3,16 @@
 // Giving each plot to its highest bidder isn't enough, since a bidder at its limit has to give up
 // one plot to take another. So this adds plots one at a time, each by the best chain of such moves.
 // That's the method of successive shortest paths, which keeps the assignment optimal at each step.
+part proofs/assignment
+
 import ./terms { Amount, PlotLimit }
 
 // What an award is worth to the agency. `precedence` only settles ties in revenue.
 pub data Merit { revenue: Amount = 0, precedence: i128 = 0 }
 pub Merit is Ordered
+
+// A merit as one number, which orders and adds as merits do.
+pub spec fn Merit.worth(self) -> Int { @revenue.units * (1 << 128) + @precedence }
 
 pub fn Merit.plus(self, other: Merit) -> Merit {
   Merit { revenue: @revenue + other.revenue, precedence: @precedence + other.precedence }
@@ -25,10 +30,31 @@ pub spec fn can_have(merits: [Merit?], bidder: Int) -> Bool {
 }
 
 // `winners` has the bidder for each of the first plots.
-spec fn is_allowed(plots: [Merits], limit: Int, winners: [Size]) -> Bool {
+pub spec fn is_allowed(plots: [Merits], limit: Int, winners: [Size]) -> Bool {
   winners.size <= plots.size
     and (every plot, winner in winners { can_have(plots[plot], winner) })
     and (every bidder in winners { winners.count(winner => winner == bidder) <= limit })
+}
+
+pub spec fn worth_of(plots: [Merits], plot: Int, bidder: Int) -> Int {
+  if plots.get(plot) is some(merits) and merits.get(bidder) is some(some(merit)) {
+    merit.worth()
+  } else {
+    0
+  }
+}
+
+pub spec fn total_worth(plots: [Merits], winners: [Size]) -> Int {
+  range_list(0, winners.size).sum(plot => worth_of(plots, plot, winners[plot]))
+}
+
+// If the first `count` plots can be awarded at all, `found` has winners, and no others are better.
+pub spec fn is_best(plots: [Merits], limit: Int, count: Int, found: List<Size>?) -> Bool {
+  every rivals: List<Size> {
+    if rivals.size == count and is_allowed(plots, limit, rivals) {
+      found is some(winners) and total_worth(plots, rivals) <= total_worth(plots, winners)
+    }
+  }
 }
 
 // Returns the winner of each plot, with the greatest total merit. Returns none if the plots can't
@@ -38,25 +64,57 @@ pub fn assign(plots: [Merits], limit: PlotLimit) -> List<Size>? {
     winners.size == plots.size and is_allowed(plots, limit, winners)
   }
 
+  claim is_best(plots, limit, plots.size, result)
+
   var winners = List<Size>()
   while winners.size < plots.size {
-    var vacancies = best_vacancies(plots, winners)
-    var (plot, bidder) = try best_taker(plots, limit, winners, vacancies)
+    invariant is_allowed(plots, limit, winners) and is_best(plots, limit, winners.size, winners)
 
-    // Each bidder displaces the next, until one takes the new plot.
-    while plot < winners.size {
-      invariant is_allowed(plots, limit, winners) and are_possible(plots, winners, vacancies)
-      invariant plot <= winners.size and can_have(plots[plot], bidder)
-      invariant winners.count(winner => winner == bidder) < limit
-
-      vacancy = vacancies[plot].take() else panic("a chain of moves ends at the new plot")
-      bidder = replace(edit winners[plot], bidder)
-      plot = vacancy.winner_moves_to
-    }
-
-    winners.push(bidder)
+    proof more_plots_are_no_easier(plots, limit, winners.size + 1)
+    winners = try add_plot(plots, limit, winners)
   }
 
+  winners
+}
+
+// Given the best winners of the first plots, returns those of one plot more.
+fn add_plot(plots: [Merits], limit: PlotLimit, take winners: List<Size>) -> List<Size>? {
+  require winners.size < plots.size
+  proved require is_allowed(plots, limit, winners) and is_best(plots, limit, winners.size, winners)
+  claim if result is some(more) {
+    more.size == old winners.size + 1 and is_allowed(plots, limit, more)
+  }
+
+  claim is_best(plots, limit, old winners.size + 1, result)
+
+  var vacancies = best_vacancies(plots, winners)
+  taker = best_taker(plots, limit, winners, vacancies)
+  proof best_taker_is_enough(plots, limit, winners, vacancies, taker)
+  var (plot, bidder) = try taker
+  spec chains = vacancies
+  spec first_winners = winners
+  spec most = total_worth(plots, winners) + gain_by(plots, chains, plot, bidder)
+
+  // Each bidder displaces the next, until one takes the new plot.
+  while plot < winners.size {
+    invariant is_allowed(plots, limit, winners) and are_possible(plots, winners, vacancies)
+    invariant plot <= winners.size and can_have(plots[plot], bidder)
+    invariant winners.count(winner => winner == bidder) < limit
+    invariant winners.size == first_winners.size and chains[plot] is not none
+    invariant every at in 0..winners.size {
+      vacancies[at] is none or (vacancies[at] == chains[at] and winners[at] == first_winners[at])
+    }
+
+    invariant total_worth(plots, winners) + gain_by(plots, chains, plot, bidder) >= most
+
+    vacancy = vacancies[plot].take() else panic("a chain of moves ends at the new plot")
+    proof worth_after_move(plots, winners, plot, bidder)
+    bidder = replace(edit winners[plot], bidder)
+    plot = vacancy.winner_moves_to
+  }
+
+  proof worth_after_push(plots, winners, bidder)
+  winners.push(bidder)
   winners
 }
 
@@ -80,15 +138,31 @@ spec fn are_possible(plots: [Merits], winners: [Size], vacancies: [Vacancy?]) ->
 fn best_vacancies(plots: [Merits], winners: [Size]) -> List<Vacancy?> {
   require winners.size < plots.size
   claim are_possible(plots, winners, result)
+  claim are_attainable(plots, winners, result)
+  claim are_settled(plots, winners, result, 0)
 
   new_plot = winners.size
   var vacancies = List<Vacancy?>.filled(new_plot, none), has_improved = true
   vacancies.push(Vacancy { gain: Merit {}, winner_moves_to: new_plot })
   while has_improved {
+    invariant are_possible(plots, winners, vacancies) and are_attainable(plots, winners, vacancies)
+    invariant has_improved or are_settled(plots, winners, vacancies, 0)
+
     has_improved = false
     for to in reverse 0..new_plot + 1 {
+      invariant are_possible(plots, winners, vacancies)
+        and are_attainable(plots, winners, vacancies)
+      invariant has_improved or are_settled(plots, winners, vacancies, to)
+
       gain_so_far = vacancies[to]?.gain else continue
       for from, winner in winners {
+        invariant are_possible(plots, winners, vacancies)
+          and are_attainable(plots, winners, vacancies)
+        invariant vacancies[to] is not none and gain_so_far.worth() == gain_at(vacancies, to)
+        invariant has_improved or are_settled(plots, winners, vacancies, to + 1)
+        invariant has_improved
+          or every tried in 0..from { gains_nothing(plots, winners, vacancies, tried, to) }
+
         taken = plots[to][winner] else continue
         given_up = plots[from][winner] else panic("a winner can have its own plot")
         gain = gain_so_far.plus(taken).minus(given_up)
@@ -116,10 +190,27 @@ fn best_taker(
       and winners.count(winner => winner == bidder) < limit
   }
 
+  claim is_best_taker(plots, limit, winners, vacancies, vacancies.size, result)
+
   var best: (Size, Size)? = none, best_gain = Merit {}
   for plot, vacancy in vacancies {
+    invariant if best is some((at, taker)) {
+      best_gain.worth() == gain_by(plots, vacancies, at, taker)
+    }
+
+    invariant is_best_taker(plots, limit, winners, vacancies, plot, best)
+
     gain_so_far = vacancy?.gain else continue
     for bidder, merit in plots[plot] {
+      invariant if best is some((at, taker)) {
+        best_gain.worth() == gain_by(plots, vacancies, at, taker)
+      }
+
+      invariant is_best_taker(plots, limit, winners, vacancies, plot, best)
+      invariant every tried in 0..bidder {
+        is_no_better(plots, limit, winners, vacancies, plot, tried, best)
+      }
+
       gain = gain_so_far.plus(merit else continue)
       is_better = best is none or gain > best_gain
       if is_better and winners.count(winner => winner == bidder) < limit {
