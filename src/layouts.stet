@@ -2,7 +2,7 @@
 // fixes each plot's lost wind, and so every price, which leaves only the winners to choose.
 part proofs/layouts
 
-import ./assignment { Merit, Merits, assign, can_have }
+import ./assignment { Merit, Merits, assign, can_have, is_allowed, total_worth }
 import ./fairness { are_in_map_order, are_right, was_offered }
 import ./pricing { Award, Bid, Offer, steps_lost }
 import ./terms { Terms, max_bidders }
@@ -47,9 +47,9 @@ pub fn decide(terms: Terms, bids: [Bid]) -> List<Award> {
     terms.site.plots.size,
     position => Frozen.of(Lot(terms.site.plots[position], position, bids)),
   )
-  layout = best_layout(terms, lots)
-  proof layout_is_in_map_order(layout, lots, terms.site.plots)
-  award_layout(terms, bids, lots_in(layout, lots))
+  best = best_outcome(terms, lots)
+  proof layout_is_in_map_order(best.layout, lots, terms.site.plots)
+  award_layout(terms, bids, lots_in(best.layout, lots), best.winners)
 }
 
 fn has_one_bid_each(bids: [Bid]) -> Bool {
@@ -89,10 +89,18 @@ fn Lot.merits(self, terms: Terms, farms: [Plot]) -> Merits {
         and offer.price_after(steps_lost(terms, @plot, farms)) >= terms.reserve)
   }
 
+  claim every bidder, found in result {
+    if found is some(merit) { merit.worth() == @worth_to(terms, farms, bidder) }
+  }
+
   // An outcome's total precedence has a digit for each plot, with the first plot's leading. That
   // digit is highest for the earliest bid, and 0 if the plot is empty.
   var place_value: i128 = 1
-  for _ in @position + 1..max_plots { place_value *= max_bidders + 1 }
+  for _later in reverse @position + 1..max_plots {
+    invariant place_value == place_value_at(_later - 1)
+
+    place_value *= max_bidders + 1
+  }
 
   steps = steps_lost(terms, @plot, farms)
   List.filled_by(@offers.size, bidder => {
@@ -107,6 +115,7 @@ fn has_farm(layout: Size, position: Position) -> Bool { ((layout >> position) & 
 
 fn lots_in(layout: Size, lots: [Frozen<Lot>]) -> List<Frozen<Lot>> {
   claim if are_apart(lots) { are_apart(result) }
+  claim result == chosen(layout, lots)
 
   lots.filter(lot => has_farm(layout, lot.position))
 }
@@ -117,33 +126,58 @@ spec fn are_apart(lots: [Frozen<Lot>]) -> Bool {
   }
 }
 
-fn best_layout(terms: Terms, lots: [Frozen<Lot>]) -> Size {
-  var best = 0, best_merit = Merit {}
-  for layout in 1..(1 << lots.size) {
-    merit = merit_of_layout(terms, lots_in(layout, lots)) else continue
-    if merit > best_merit {
-      best = layout
-      best_merit = merit
-    }
+// A layout, and the bidder who wins each of its lots.
+data Outcome { layout: Size = 0, winners: List<Size> = [], merit: Merit = Merit {} }
+
+fn best_outcome(terms: Terms, lots: [Frozen<Lot>]) -> Outcome {
+  claim result.is_possible(terms, lots)
+  claim every layout in 0..(1 << lots.size) { beats_layout(result, terms, lots, layout) }
+
+  var best = Outcome {}
+  proof empty_layout_has_no_lots(lots)
+  for layout in 0..(1 << lots.size) {
+    invariant best.is_possible(terms, lots)
+    invariant every tried in 0..layout { beats_layout(best, terms, lots, tried) }
+
+    outcome = outcome_of(terms, lots, layout) else continue
+    if outcome.merit > best.merit { best = outcome }
   }
 
   best
 }
 
-// Returns none if these lots can't all be awarded.
-fn merit_of_layout(terms: Terms, lots: [Frozen<Lot>]) -> Merit? {
+// Returns the best outcome that has this layout, or none if its lots can't all be awarded.
+fn outcome_of(terms: Terms, all_lots: [Frozen<Lot>], layout: Size) -> Outcome? {
+  claim if result is some(outcome) { outcome.is_possible(terms, all_lots) }
+  claim beats_layout(result, terms, all_lots, layout)
+
+  lots = lots_in(layout, all_lots)
   farms = lots.map(lot => lot.plot)
   merits = lots.map(lot => lot.merits(terms, farms))
-  var total = Merit {}
-  for at, winner in try assign(merits, terms.plot_limit) {
-    total = total.plus(merits[at][winner] else panic("a winner can have its own plot"))
+  prove every rivals: List<Size> {
+    can_win(terms, lots, rivals)
+      == (rivals.size == lots.size and is_allowed(merits, terms.plot_limit, rivals))
   }
 
-  total
+  prove every rivals: List<Size> {
+    if can_win(terms, lots, rivals) { worth(terms, lots, rivals) == total_worth(merits, rivals) }
+  }
+
+  winners = try assign(merits, terms.plot_limit)
+  var merit = Merit {}
+  for at, winner in winners {
+    invariant merit.worth()
+      == range_list(0, at).sum(plot => assignment.worth_of(merits, plot, winners[plot]))
+
+    merit = merit.plus(merits[at][winner] else panic("a winner can have its own plot"))
+  }
+
+  Outcome { layout, winners, merit }
 }
 
-fn award_layout(terms: Terms, bids: [Bid], lots: [Frozen<Lot>]) -> List<Award> {
+fn award_layout(terms: Terms, bids: [Bid], lots: [Frozen<Lot>], winners: [Size]) -> List<Award> {
   proved require has_one_bid_each(bids) and every lot in lots { lot.has_offers_from(bids) }
+  proved require can_win(terms, lots, winners)
   claim result.map(award => award.plot) == lots.map(lot => lot.plot)
   claim every award in result { was_offered(award, bids) }
   claim every award in result {
@@ -161,8 +195,6 @@ fn award_layout(terms: Terms, bids: [Bid], lots: [Frozen<Lot>]) -> List<Award> {
   }
 
   farms = lots.map(lot => lot.plot)
-  winners = assign(lots.map(lot => lot.merits(terms, farms)), terms.plot_limit)
-    else panic("the best layout can be awarded")
   List.filled_by(lots.size, at => {
     offer = lots[at].offers[winners[at]] else panic("a winner has made an offer")
     Award(terms, farms, lots[at].plot, bids[winners[at]].developer, offer)

@@ -16,6 +16,7 @@ pub type Steps = Int where 0 <= it <= 10_000
 
 // Returns how many whole steps of wind `plot` loses to these farms.
 pub fn steps_lost(terms: Terms, plot: Plot, farms: [Plot]) -> Steps {
+  claim never panics
   spec lost = terms.site.total_loss(plot, farms)
   claim terms.step_percent * result <= lost < terms.step_percent * (result + 1)
 

@@ -5,9 +5,15 @@ spec fn are_lots_of(lots: [Frozen<Lot>], plots: [Plot]) -> Bool {
   lots.size == plots.size and every at, lot in lots { lot.plot == plots[at] and lot.position == at }
 }
 
-spec fn farms_in(layout: Size, lots: [Frozen<Lot>]) -> [Plot] {
-  lots.filter(lot => has_farm(layout, lot.position)).map(lot => lot.plot)
+spec fn chosen(layout: Size, lots: [Frozen<Lot>]) -> [Frozen<Lot>] {
+  lots.filter(lot => has_farm(layout, lot.position))
 }
+
+spec fn farms_in(layout: Size, lots: [Frozen<Lot>]) -> [Plot] {
+  chosen(layout, lots).map(lot => lot.plot)
+}
+
+proof fn empty_layout_has_no_lots(lots: [Frozen<Lot>]) { claim chosen(0, lots).size == 0 }
 
 proof fn layout_picks_farms(layout: Size, lots: [Frozen<Lot>], plots: [Plot], farms: [Plot]) {
   require are_lots_of(lots, plots)
@@ -24,4 +30,54 @@ proof fn layout_is_in_map_order(layout: Size, lots: [Frozen<Lot>], plots: [Plot]
   claim are_in_map_order(farms_in(layout, lots), plots)
 
   layout_picks_farms(layout, lots, plots, farms_in(layout, lots))
+}
+
+spec fn place_value_at(position: Int) -> Int {
+  decreases max_plots - position
+  claim result >= 1
+
+  if position >= max_plots - 1 { 1 } else { (max_bidders + 1) * place_value_at(position + 1) }
+}
+
+// What this bidder would pay among these farms, in hundredths.
+spec fn Lot.price_to(self, terms: Terms, farms: [Plot], bidder: Int) -> Int? {
+  offer = try try @offers.get(bidder)
+  offer.price_after(steps_lost(terms, @plot, farms)).units
+}
+
+spec fn Lot.worth_to(self, terms: Terms, farms: [Plot], bidder: Int) -> Int {
+  (@price_to(terms, farms, bidder) else 0) * (1 << 128)
+    + place_value_at(@position) * (max_bidders - bidder)
+}
+
+// Each lot's winner has offered at least the reserve for it, and none is over the limit.
+spec fn can_win(terms: Terms, lots: [Frozen<Lot>], winners: [Size]) -> Bool {
+  farms = lots.map(lot => lot.plot)
+  winners.size == lots.size and every at, bidder in winners {
+    lots[at].price_to(terms, farms, bidder) is some(price)
+      and price >= terms.reserve.units
+      and winners.count(winner => winner == bidder) <= terms.plot_limit
+  }
+}
+
+spec fn worth(terms: Terms, lots: [Frozen<Lot>], winners: [Size]) -> Int {
+  require winners.size == lots.size
+
+  farms = lots.map(lot => lot.plot)
+  range_list(0, lots.size).sum(at => lots[at].worth_to(terms, farms, winners[at]))
+}
+
+spec fn Outcome.is_possible(self, terms: Terms, all_lots: [Frozen<Lot>]) -> Bool {
+  lots = chosen(@layout, all_lots)
+  can_win(terms, lots, @winners) and @merit.worth() == worth(terms, lots, @winners)
+}
+
+// `found` is worth as much as any way to award this layout.
+spec fn beats_layout(found: Outcome?, terms: Terms, all_lots: [Frozen<Lot>], layout: Size) -> Bool {
+  lots = chosen(layout, all_lots)
+  every rivals: List<Size> {
+    if can_win(terms, lots, rivals) {
+      found is some(outcome) and worth(terms, lots, rivals) <= outcome.merit.worth()
+    }
+  }
 }
