@@ -3,12 +3,27 @@ import ./pricing { Award, Bid, steps_lost }
 import ./terms { Terms }
 import ./wind { Plot }
 
-// The awards are fair, and each discount is explained by the farms that are awarded.
+// The awards are fair, no other fair awards raise more, and each discount is explained by the farms
+// that are awarded.
 pub spec fn are_right(terms: Terms, bids: [Bid], awards: [Award]) -> Bool {
   are_fair(terms, bids, awards)
-    and (every award in awards {
-      award.is_explained_by(terms, awards.map(other => other.plot))
-    })
+    and are_best(terms, bids, awards)
+    and awards.all(award => award.is_explained_by(terms, awards.map(other => other.plot)))
+}
+
+pub spec fn are_best(terms: Terms, bids: [Bid], awards: [Award]) -> Bool {
+  every rivals: List<Award> {
+    if are_fair(terms, bids, rivals) { revenue_of(rivals) <= revenue_of(awards) }
+  }
+}
+
+pub spec fn revenue_of(awards: [Award]) -> Int { awards.sum(award => award.price.units) }
+
+// The position of the bid that wins this plot. An empty plot comes after them all.
+pub spec fn rank_at(plot: Plot, bids: [Bid], awards: [Award]) -> Int {
+  bids.find_where(
+    bid => awards.any(award => award.plot == plot and award.developer == bid.developer)
+  ) else bids.size
 }
 
 // Returns whether these awards keep the rules on the price, the reserve and the plot limit. They

@@ -1,9 +1,11 @@
 // Decides an auction, by comparing every layout. A layout is a choice of plots to build on. It
 // fixes each plot's lost wind, and so every price, which leaves only the winners to choose.
-part proofs/layouts
+part proofs/layouts, proofs/rivals
 
 import ./assignment { Merit, Merits, assign, can_have, is_allowed, total_worth }
-import ./fairness { are_in_map_order, are_right, was_offered }
+import ./fairness {
+  are_best, are_fair, are_in_map_order, are_right, rank_at, revenue_of, was_offered,
+}
 import ./pricing { Award, Bid, Offer, steps_lost }
 import ./terms { Terms, max_bidders }
 import ./wind { Plot, max_plots }
@@ -40,6 +42,9 @@ pub fn decide(terms: Terms, bids: [Bid]) -> List<Award> {
     every j in 0..i { result[i].plot.name != result[j].plot.name }
   }
 
+  // No other awards that keep those rules raise more.
+  claim are_best(terms, bids, result)
+
   // This is what the store asks of them.
   claim are_right(terms, bids, result)
 
@@ -49,7 +54,9 @@ pub fn decide(terms: Terms, bids: [Bid]) -> List<Award> {
   )
   best = best_outcome(terms, lots)
   proof layout_is_in_map_order(best.layout, lots, terms.site.plots)
-  award_layout(terms, bids, lots_in(best.layout, lots), best.winners)
+  awards = award_layout(terms, bids, lots_in(best.layout, lots), best.winners)
+  proof best_outcome_beats_rivals(terms, bids, lots, best, awards)
+  awards
 }
 
 fn has_one_bid_each(bids: [Bid]) -> Bool {
@@ -76,7 +83,11 @@ fn Lot.new(plot: Plot, position: Position, bids: [Bid]) -> Lot {
 
 spec fn Lot.has_offers_from(self, bids: [Bid]) -> Bool {
   @offers.size == bids.size and every bidder, found in @offers {
-    if found is some(offer) { offer.plot == @plot.name and bids[bidder].offers.has(offer) }
+    if found is some(offer) {
+      offer.plot == @plot.name and bids[bidder].offers.has(offer)
+    } else {
+      bids[bidder].offers.all(offer => offer.plot != @plot.name)
+    }
   }
 }
 
@@ -178,6 +189,7 @@ fn outcome_of(terms: Terms, all_lots: [Frozen<Lot>], layout: Size) -> Outcome? {
 fn award_layout(terms: Terms, bids: [Bid], lots: [Frozen<Lot>], winners: [Size]) -> List<Award> {
   proved require has_one_bid_each(bids) and every lot in lots { lot.has_offers_from(bids) }
   proved require can_win(terms, lots, winners)
+  claim are_awards_of(result, terms, bids, lots, winners)
   claim result.map(award => award.plot) == lots.map(lot => lot.plot)
   claim every award in result { was_offered(award, bids) }
   claim every award in result {
