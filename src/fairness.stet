@@ -3,7 +3,7 @@ import ./pricing { Award, Bid, steps_lost }
 import ./terms { Terms }
 import ./wind { Plot }
 
-// The awards are fair, no other fair awards raise more, and each discount is explained by the farms
+// The awards are fair, no other fair awards are better, and each discount is explained by the farms
 // that are awarded.
 pub spec fn are_right(terms: Terms, bids: [Bid], awards: [Award]) -> Bool {
   are_fair(terms, bids, awards)
@@ -13,8 +13,17 @@ pub spec fn are_right(terms: Terms, bids: [Bid], awards: [Award]) -> Bool {
 
 pub spec fn are_best(terms: Terms, bids: [Bid], awards: [Award]) -> Bool {
   every rivals: List<Award> {
-    if are_fair(terms, bids, rivals) { revenue_of(rivals) <= revenue_of(awards) }
+    if are_fair(terms, bids, rivals) { are_as_good(awards, rivals, terms.site.plots, bids) }
   }
+}
+
+// `awards` raise as much as `rivals`. If they raise the same, then at the first plot where the two
+// differ, `awards` have the earlier bid.
+pub spec fn are_as_good(awards: [Award], rivals: [Award], plots: [Plot], bids: [Bid]) -> Bool {
+  if revenue_of(awards) != revenue_of(rivals) { return revenue_of(awards) > revenue_of(rivals) }
+  first = plots.find_where(plot => rank_at(plot, bids, awards) != rank_at(plot, bids, rivals))
+    else return true
+  rank_at(plots[first], bids, awards) < rank_at(plots[first], bids, rivals)
 }
 
 pub spec fn revenue_of(awards: [Award]) -> Int { awards.sum(award => award.price.units) }

@@ -4,7 +4,7 @@ part proofs/layouts, proofs/rivals
 
 import ./assignment { Merit, Merits, assign, can_have, is_allowed, total_worth }
 import ./fairness {
-  are_best, are_fair, are_in_map_order, are_right, rank_at, revenue_of, was_offered,
+  are_as_good, are_best, are_fair, are_in_map_order, are_right, rank_at, revenue_of, was_offered,
 }
 import ./pricing { Award, Bid, Offer, steps_lost }
 import ./terms { Terms, max_bidders }
@@ -42,7 +42,7 @@ pub fn decide(terms: Terms, bids: [Bid]) -> List<Award> {
     every j in 0..i { result[i].plot.name != result[j].plot.name }
   }
 
-  // No other awards that keep those rules raise more.
+  // No other awards that keep those rules raise more, or would win a tie.
   claim are_best(terms, bids, result)
 
   // This is what the store asks of them.

@@ -154,6 +154,13 @@ proof fn worth_from_awards(
   worth_adds_up(terms, bids, lots, winners, awards, lots.size)
 }
 
+proof fn leading_digit_splits_off(lots: [Frozen<Lot>], bids: [Bid], awards: [Award], from: Int) {
+  require 0 <= from < lots.size, lots[from].position == from
+  claim precedence_of(lots[from..], bids, awards)
+    == place_value_at(from) * digit_of(lots[from], bids, awards)
+      + precedence_of(lots[from + 1..], bids, awards)
+}
+
 proof fn later_digits_count_less(lots: [Frozen<Lot>], bids: [Bid], awards: [Award], from: Int) {
   require 0 <= from <= lots.size <= max_plots, bids.size <= max_bidders
   require every at, lot in lots { lot.position == at }
@@ -163,9 +170,37 @@ proof fn later_digits_count_less(lots: [Frozen<Lot>], bids: [Bid], awards: [Awar
   if from < lots.size {
     later_digits_count_less(lots, bids, awards, from + 1)
     prove 0 <= digit_of(lots[from], bids, awards) <= max_bidders
-    prove precedence_of(lots[from..], bids, awards)
-      == place_value_at(from) * digit_of(lots[from], bids, awards)
-        + precedence_of(lots[from + 1..], bids, awards)
+    leading_digit_splits_off(lots, bids, awards, from)
+  }
+}
+
+proof fn first_difference_decides(
+  lots: [Frozen<Lot>],
+  bids: [Bid],
+  earlier: [Award],
+  later: [Award],
+  from: Int,
+  first: Int,
+) {
+  require 0 <= from <= first < lots.size <= max_plots, bids.size <= max_bidders
+  require every at, lot in lots { lot.position == at }
+  require every at in 0..first {
+    rank_at(lots[at].plot, bids, earlier) == rank_at(lots[at].plot, bids, later)
+  }
+
+  require rank_at(lots[first].plot, bids, earlier) < rank_at(lots[first].plot, bids, later)
+  decreases first - from
+  claim precedence_of(lots[from..], bids, earlier) > precedence_of(lots[from..], bids, later)
+
+  leading_digit_splits_off(lots, bids, earlier, from)
+  leading_digit_splits_off(lots, bids, later, from)
+  if from < first {
+    first_difference_decides(lots, bids, earlier, later, from + 1, first)
+    prove digit_of(lots[from], bids, earlier) == digit_of(lots[from], bids, later)
+  } else {
+    later_digits_count_less(lots, bids, earlier, from + 1)
+    later_digits_count_less(lots, bids, later, from + 1)
+    prove digit_of(lots[from], bids, earlier) > digit_of(lots[from], bids, later)
   }
 }
 
@@ -178,7 +213,7 @@ proof fn best_outcome_beats(
   rivals: [Award],
 ) {
   require is_decided(terms, bids, lots, best, awards), are_fair(terms, bids, rivals)
-  claim revenue_of(rivals) <= revenue_of(awards)
+  claim are_as_good(awards, rivals, terms.site.plots, bids)
 
   farms = rivals.map(award => award.plot)
   layout = layout_of(farms, terms.site.plots)
@@ -193,6 +228,13 @@ proof fn best_outcome_beats(
   later_digits_count_less(lots, bids, rivals, 0)
   later_digits_count_less(lots, bids, awards, 0)
   prove place_value_at(-1) < 1 << 128 by { unfold place_value_at(-1) 17 }
+  prove revenue_of(rivals) <= revenue_of(awards)
+
+  if terms.site.plots.find_where(plot => rank_at(plot, bids, awards) != rank_at(plot, bids, rivals))
+        is some(first)
+      and rank_at(lots[first].plot, bids, rivals) < rank_at(lots[first].plot, bids, awards) {
+    first_difference_decides(lots, bids, rivals, awards, 0, first)
+  }
 }
 
 // What `decide` knows once it has the best outcome and its awards.
@@ -220,7 +262,7 @@ proof fn best_outcome_beats_rivals(
   claim are_best(terms, bids, awards)
 
   prove every rivals: List<Award> {
-    if are_fair(terms, bids, rivals) { revenue_of(rivals) <= revenue_of(awards) }
+    if are_fair(terms, bids, rivals) { are_as_good(awards, rivals, terms.site.plots, bids) }
   } by {
     best_outcome_beats(terms, bids, lots, best, awards, rivals)
   }
