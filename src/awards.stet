@@ -3,8 +3,9 @@ import error
 import json { Json }
 import server/http { Anyone, Request }
 import server/verbs { Verbs }
+import ./fairness { revenue_of }
 import ./pricing { Award, UpwindFarm }
-import ./state { database }
+import ./state { State, database }
 import ./terms { Amount, Terms }
 import ./wind { Percent, Plot, Site }
 
@@ -17,18 +18,35 @@ data AwardsResponse is Json {
 }
 
 fn show(_: Anyone, request: Request, id: Str) -> AwardsResponse {
-  database.read(request, state => {
-    auction = error.found(state.auctions.get(id))
-    :awarded(awards) =
-      auction.stage else fail error.conflict("the awards aren't published yet", code: "not_awarded")
-    site = auction.terms.site
-    empty = site.plots.filter(plot => not awards.any(award => award.plot == plot))
-    AwardsResponse {
-      revenue: awards.sum(award => award.price),
-      awards: awards.map(award => describe_award(auction.terms, award)),
-      empty_plots: empty.map(plot => describe_empty(site, plot, awards)),
-    }
-  })
+  database.read(request, state => published(state, id))
+}
+
+fn published(state: State, id: Str) -> AwardsResponse {
+  // The reply shows the saved awards, as soon as there are any.
+  claim if state.auctions.row(id) is some(saved) and saved.stage is :awarded(saved_awards) {
+    succeeds and result.shows(saved.terms.site, saved_awards)
+  } else {
+    fails
+  }
+
+  auction = error.found(state.auctions.get(id))
+  :awarded(awards) =
+    auction.stage else fail error.conflict("the awards aren't published yet", code: "not_awarded")
+  site = auction.terms.site
+  empty = site.plots.filter(plot => not awards.any(award => award.plot == plot))
+  AwardsResponse {
+    revenue: awards.sum(award => award.price),
+    awards: awards.map(award => describe_award(auction.terms, award)),
+    empty_plots: empty.map(plot => describe_empty(site, plot, awards)),
+  }
+}
+
+spec fn AwardsResponse.shows(self, site: Site, awards: [Award]) -> Bool {
+  empty = site.plots.filter(plot => not awards.any(award => award.plot == plot))
+  @revenue.units == revenue_of(awards)
+    and @empty_plots.map(shown => shown.plot) == empty.map(plot => plot.name)
+    and @awards.size == awards.size
+    and every at, award in awards { @awards[at].shows(award) }
 }
 
 data AwardedPlot {
@@ -44,7 +62,17 @@ data AwardedPlot {
   explanation: Text,
 }
 
+spec fn AwardedPlot.shows(self, award: Award) -> Bool {
+  (@plot, @developer) == (award.plot.name, award.developer)
+    and (@bid, @discount_per_step) == (award.offer.price, award.offer.discount_per_step)
+    and (@upwind, @lost_percent, @steps) == (award.upwind, award.lost_percent, award.steps)
+    and @discount == @discount_per_step * @steps
+    and @price == award.price
+}
+
 fn describe_award(terms: Terms, award: Award) -> AwardedPlot {
+  claim result.shows(award)
+
   AwardedPlot {
     plot: award.plot.name,
     developer: award.developer,
