@@ -48,7 +48,7 @@ pub fn open_bids(state: State, id: Str) -> (Terms, List<Bid>) {
   (auction.terms, bids)
 }
 
-type BidKey = (Text, Text)
+pub type BidKey = (Text, Text)
 
 // These are the keys of all of this auction's bids and no others, once each, the earliest first.
 spec fn are_keys_in_order(keys: [BidKey], state: State, id: Str) -> Bool {
@@ -63,7 +63,7 @@ spec fn are_keys_in_order(keys: [BidKey], state: State, id: Str) -> Bool {
     }
 }
 
-spec fn sealed_under(state: State, key: BidKey) -> SealedBid? {
+pub spec fn sealed_under(state: State, key: BidKey) -> SealedBid? {
   sealed = try state.bids.row(key)
   sealed.read(private_rows.read_as(sealed.owner))
 }

@@ -3,10 +3,11 @@ import error
 import json { Json }
 import server/http { Request, Response, SignedIn }
 import server/private_rows { Private }
+import server/saved_state { Tx }
 import server/verbs { Verbs }
 import ./access
 import ./pricing { Offers }
-import ./state { SealedBid, database }
+import ./state { SealedBid, State, database }
 
 pub fn add_routes(edit router: http.Router<Text>) {
   router.write("PUT /auctions/:id/bid", seal)
@@ -19,14 +20,31 @@ data NewBid is Json { offers: Offers }
 // This replaces any earlier bid of the caller's, which loses its place in a tie.
 fn seal(caller: SignedIn<Text>, request: Request, id: Str, new: NewBid) -> Response {
   database.write(request, caller, (state, tx) => {
-    plots = access.auction_to_bid_in(state, tx, id).terms.site.plots
-    is_on_map = new.offers.all(offer => plots.any(plot => plot.name == offer.plot))
-    error.check(is_on_map, "an offer names a plot that isn't on the map", code: "unknown_plot")
-
-    bid = SealedBid { offers: new.offers, sealed_at: tx.now, sequence: tx.new_id() }
-    state.bids.put((id, tx.user_id), Private(tx.user_id, bid))
+    save_bid(edit state, edit tx, id, new.offers)
     http.empty(204)
   })
+}
+
+fn save_bid(edit state: State, edit tx: Tx, id: Str, offers: Offers) {
+  // A bid is accepted exactly if it's in time, from an admitted developer, and for plots on the
+  // map.
+  spec key = (id, old tx.user_id)
+  claim succeeds
+    == ((old state).auctions.row(id) is some(auction)
+      and auction.stage is :open
+      and old tx.now < auction.terms.closes_at
+      and (old state).bidders.row(key) is not none
+      and offers.all(offer => auction.terms.site.plots.any(plot => plot.name == offer.plot)))
+
+  // Its offers are saved as they were sent.
+  claim if succeeds { access.sealed_under(state, key)?.offers == offers }
+
+  plots = access.auction_to_bid_in(state, tx, id).terms.site.plots
+  is_on_map = offers.all(offer => plots.any(plot => plot.name == offer.plot))
+  error.check(is_on_map, "an offer names a plot that isn't on the map", code: "unknown_plot")
+
+  bid = SealedBid { offers, sealed_at: tx.now, sequence: tx.new_id() }
+  state.bids.put((id, tx.user_id), Private(tx.user_id, bid))
 }
 
 data BidResponse is Json { offers: Offers, sealed_at: Moment }
