@@ -81,7 +81,8 @@ pub State is saved_state.Stored {
       earlier is not none or tx.role >= agency_role
     })
 
-    tx.guard_rule("only the agency announces an auction", by_agency)
+    kept_by_agency = tx.keeps_rule("only the agency announces an auction", by_agency)
+    proved require kept_by_agency
 
     same_terms = auctions.all_changes(before.auctions, (_, earlier, later) => {
       earlier is none or earlier?.terms == later?.terms
@@ -120,7 +121,11 @@ pub State is saved_state.Stored {
       later is not none and tx.role >= agency_role and before.is_open(id, tx.now)
     })
 
-    tx.guard_rule("only the agency admits a bidder, before closing and for good", admitted_in_time)
+    kept_admitted_in_time = tx.keeps_rule(
+      "only the agency admits a bidder, before closing and for good",
+      admitted_in_time,
+    )
+    proved require kept_admitted_in_time
 
     own_bids = bids.all_changes(before.bids, ((_, member), _, later) => {
       member == tx.user_id and (later is none or later?.owner == member)
