@@ -3,7 +3,7 @@ import error
 import json { Json }
 import server/http { Anyone, Created, Reply, Request, Response, Staff }
 import server/verbs { Verbs }
-import ./state { Auction, database }
+import ./state { Auction, State, database }
 import ./terms { Terms }
 import ./wind { Shadow }
 
@@ -13,7 +13,7 @@ pub fn add_routes(edit router: http.Router<Text>) {
   router.read("GET /auctions/:id", show)
 }
 
-type Status = open | closed | awarded
+pub type Status = open | closed | awarded
 
 // An auction counts as closed from its closing time, even if that isn't saved yet.
 fn status_of(auction: Auction, now: Moment) -> Status {
@@ -26,7 +26,7 @@ fn status_of(auction: Auction, now: Moment) -> Status {
   }
 }
 
-data AuctionResponse is Json { id: Text, status: Status, terms: Terms, shadows: List<Shadow> }
+pub data AuctionResponse is Json { id: Text, status: Status, terms: Terms, shadows: List<Shadow> }
 
 fn describe(id: Str, auction: Auction, now: Moment) -> AuctionResponse {
   AuctionResponse {
@@ -48,27 +48,33 @@ fn announce(agency: Staff<Text>, request: Request, terms: Terms) -> Response {
 
 fn show(_: Anyone, request: Request, id: Str) -> AuctionResponse {
   now = Clock.now()
-  database.read(request, state => describe(id, error.found(state.auctions.get(id)), now))
+  database.read(request, state => details(state, id, now))
 }
 
-type PageSize = Int where 1 <= it <= 200
-data PageQuery is http.Query { from: Text = "", limit: PageSize = 50 }
-data Summary { id: Text, status: Status, title: Text, closes_at: Moment }
-data AuctionPage is Json { auctions: List<Summary>, next: Text? }
+pub fn details(state: State, id: Str, now: Moment) -> AuctionResponse {
+  describe(id, error.found(state.auctions.get(id)), now)
+}
+
+pub type PageSize = Int where 1 <= it <= 200
+pub data PageQuery is http.Query { from: Text = "", limit: PageSize = 50 }
+pub data Summary { id: Text, status: Status, title: Text, closes_at: Moment }
+pub data AuctionPage is Json { auctions: List<Summary>, next: Text? }
 
 // The newest auction comes first.
 fn list(_: Anyone, request: Request, query: PageQuery) -> AuctionPage {
   now = Clock.now()
-  database.read(request, state => {
-    page = state.auctions.all().reversed().page(query.from, query.limit, (id, auction) => {
-      Summary {
-        id,
-        status: status_of(auction, now),
-        title: auction.terms.title,
-        closes_at: auction.terms.closes_at,
-      }
-    })
+  database.read(request, state => page(state, query, now))
+}
 
-    AuctionPage { auctions: page.items, next: page.next }
+pub fn page(state: State, query: PageQuery, now: Moment) -> AuctionPage {
+  found = state.auctions.all().reversed().page(query.from, query.limit, (id, auction) => {
+    Summary {
+      id,
+      status: status_of(auction, now),
+      title: auction.terms.title,
+      closes_at: auction.terms.closes_at,
+    }
   })
+
+  AuctionPage { auctions: found.items, next: found.next }
 }

@@ -11,7 +11,7 @@ import ./wind { Percent, Plot, Site }
 
 pub fn add_routes(edit router: http.Router<Text>) { router.read("GET /auctions/:id/awards", show) }
 
-data AwardsResponse is Json {
+pub data AwardsResponse is Json {
   revenue: Amount,
   awards: List<AwardedPlot>,
   empty_plots: List<EmptyPlot>,
@@ -21,7 +21,7 @@ fn show(_: Anyone, request: Request, id: Str) -> AwardsResponse {
   database.read(request, state => published(state, id))
 }
 
-fn published(state: State, id: Str) -> AwardsResponse {
+pub fn published(state: State, id: Str) -> AwardsResponse {
   // The reply shows the saved awards, as soon as there are any.
   claim if state.auctions.row(id) is some(saved) and saved.stage is :awarded(saved_awards) {
     succeeds and result.shows(saved.terms.site, saved_awards)
@@ -49,7 +49,7 @@ spec fn AwardsResponse.shows(self, site: Site, awards: [Award]) -> Bool {
     and every at, award in awards { @awards[at].shows(award) }
 }
 
-data AwardedPlot {
+pub data AwardedPlot {
   plot: Text,
   developer: Text,
   bid: Amount,
@@ -89,7 +89,7 @@ fn describe_award(terms: Terms, award: Award) -> AwardedPlot {
 
 // `buffer_for` names the awarded plots that a farm here would take wind from. It comes from the map
 // alone, since saying why the plot is empty would give away losing bids.
-data EmptyPlot { plot: Text, buffer_for: List<Text> }
+pub data EmptyPlot { plot: Text, buffer_for: List<Text> }
 
 fn describe_empty(site: Site, plot: Plot, awards: [Award]) -> EmptyPlot {
   downwind = awards.filter(award => site.loss(award.plot, plot) > 0)

@@ -4,7 +4,7 @@ import error
 import json { Json }
 import server/http { Request, Response, Staff }
 import server/verbs { Verbs }
-import ./state { Bidder, agency_role, database }
+import ./state { Bidder, State, agency_role, database }
 import ./terms { max_bidders }
 
 pub fn add_routes(edit router: http.Router<Text>) {
@@ -29,11 +29,13 @@ fn admit(agency: Staff<Text>, request: Request, id: Str, name: Str) -> Response 
   })
 }
 
-data BiddersResponse is Json { bidders: List<Text> }
+pub data BiddersResponse is Json { bidders: List<Text> }
 
 fn list(_: Staff<Text>, request: Request, id: Str) -> BiddersResponse {
-  database.read(request, state => {
-    _ = error.found(state.auctions.get(id))
-    BiddersResponse { bidders: state.bidders.all().under(id).values().map(bidder => bidder.name) }
-  })
+  database.read(request, state => admitted(state, id))
+}
+
+pub fn admitted(state: State, id: Str) -> BiddersResponse {
+  _ = error.found(state.auctions.get(id))
+  BiddersResponse { bidders: state.bidders.all().under(id).values().map(bidder => bidder.name) }
 }

@@ -47,13 +47,15 @@ fn save_bid(edit state: State, edit tx: Tx, id: Str, offers: Offers) {
   state.bids.put((id, tx.user_id), Private(tx.user_id, bid))
 }
 
-data BidResponse is Json { offers: Offers, sealed_at: Moment }
+pub data BidResponse is Json { offers: Offers, sealed_at: Moment }
 
 fn show(caller: SignedIn<Text>, request: Request, id: Str) -> BidResponse {
-  database.read(request, state => {
-    bid = error.found(access.own_bid(state, caller, id))
-    BidResponse { offers: bid.offers, sealed_at: bid.sealed_at }
-  })
+  database.read(request, state => own(state, caller, id))
+}
+
+pub fn own(state: State, caller: SignedIn<Text>, id: Str) -> BidResponse {
+  bid = error.found(access.own_bid(state, caller, id))
+  BidResponse { offers: bid.offers, sealed_at: bid.sealed_at }
 }
 
 fn withdraw(caller: SignedIn<Text>, request: Request, id: Str) -> Response {

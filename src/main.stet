@@ -16,6 +16,7 @@ import ./awards
 import ./bidders
 import ./bids
 import ./closing
+import ./privacy
 import ./state { State, agency_role, database }
 
 // A sealed bid is only read for its own developer, or to decide its auction.
