@@ -59,7 +59,7 @@ pub fn decide(terms: Terms, bids: [Bid]) -> List<Award> {
   awards
 }
 
-fn has_one_bid_each(bids: [Bid]) -> Bool {
+pub fn has_one_bid_each(bids: [Bid]) -> Bool {
   every i in 0..bids.size {
     every j in 0..i { bids[i].developer != bids[j].developer }
   }

@@ -9,6 +9,7 @@ import server/scenarios { Reply, TestClient, anonymous, as_user, move_clock, wai
 import server/two_worlds
 import ./pricing { Offer }
 import ./samples { offer }
+import ./terms { Amount }
 
 fn with_server(scene: fn()) {
   scenarios.run(main, settings: ["AGENCY_NAME=agency", "AGENCY_PASSWORD=agency password"], scene)
@@ -40,8 +41,8 @@ const outer_bank = `
   `
 
 // Announces an auction, and returns its path.
-fn announce(agency: TestClient) -> Text {
-  "/auctions/{agency.post("/auctions", outer_bank).text_at("id")}"
+fn announce(agency: TestClient, terms: Str = outer_bank) -> Text {
+  "/auctions/{agency.post("/auctions", terms).text_at("id")}"
 }
 
 fn admit(agency: TestClient, auction: Str, name: Str) -> TestClient {
@@ -184,6 +185,22 @@ test "nobody else can tell that Ann has bid, not even the agency" with scenarios
   })
 }
 
+test "no reply to another's write depends on Ann's bid" with scenarios {
+  two_worlds.run(with_server, worlds => {
+    agency = log_in("agency")
+    auction = announce(agency)
+    (ann, bo) = (admit(agency, auction, "ann"), admit(agency, auction, "bo"))
+    _ = worlds.secretly(owner: ann, outsiders: [bo, agency], () => {
+      bid(ann, auction, [offer("west", 100, 5)])
+    })
+
+    for price in [99, 100, 101] { _ = bid(bo, auction, [offer("west", Amount(price), 5)]) }
+    _ = bo.delete("{auction}/bid")
+    _ = agency.put("{auction}/bidders/ann", "")
+    _ = announce(agency)  // Its id mustn't count the bids.
+  })
+}
+
 // Returns each award's plot, developer and price.
 fn winners(auction: Str) -> Text {
   reply = anonymous().get("{auction}/awards")
@@ -276,6 +293,32 @@ test "a losing bid stays secret after the awards" with scenarios {
 
     wait(1h)
     expect winners(auction) == "west bo 200.00"
+  })
+}
+
+test "a winner's other offers stay secret, whatever made them lose" with scenarios {
+  (losing, limit) = each(
+    (offer("middle", 120, 3), "2"),  // Bo bids more.
+    (offer("east", 55, 2), "2"),     // Its discount takes it below the reserve.
+    (offer("east", 90, 0), "1"),     // Ann is at her limit.
+  )
+  terms = outer_bank.replace(`"plot_limit": 2`, `"plot_limit": ` + limit)
+  two_worlds.run(with_server, worlds => {
+    agency = log_in("agency")
+    auction = announce(agency, terms)
+    (ann, bo) = (admit(agency, auction, "ann"), admit(agency, auction, "bo"))
+    _ = worlds.secretly_either(
+      owner: ann,
+      outsiders: [bo, agency, anonymous()],
+      () => bid(ann, auction, [losing, offer("west", 100, 5)]),
+      () => bid(ann, auction, [offer("west", 100, 5)]),
+    )
+    _ = bid(bo, auction, [losing])
+    _ = bo.delete("{auction}/bid")
+    _ = bid(bo, auction, [offer("middle", 150, 1)])
+
+    wait(1h)
+    expect winners(auction) == "west ann 100.00, middle bo 148.00"
   })
 }
 

@@ -1,4 +1,6 @@
 // Proves that sealed bids stay hidden. Nothing calls this code.
+part proofs/privacy
+
 import error
 import server/http { SignedIn }
 import server/private_rows { Private }
@@ -7,7 +9,12 @@ import ./auctions
 import ./awards
 import ./bidders
 import ./bids
+import ./fairness { are_as_good, are_fair, are_in_map_order, are_right, rank_at, was_offered }
+import ./layouts { has_one_bid_each }
+import ./pricing { Award, Bid }
 import ./state { SealedBid, State }
+import ./terms { Terms }
+import ./wind { Plot }
 
 // Every GET route that reads the tables, with its inputs. Add a case for each new one.
 pub type Get =
@@ -62,4 +69,34 @@ pub fn another_bid_changes_no_reply(
 
   after = reply_to(state, caller, get, now)
   proof_only(identical(before, after))
+}
+
+// The awards hold nothing of an offer that lost, even one of a winner's. If the same developers bid
+// in the same order, and the two sets of bids differ only in offers that lose, the awards are
+// equal.
+pub proof fn losing_offers_change_no_award(
+  terms: Terms,
+  sealed: [Bid],
+  won: List<Award>,
+  other_sealed: [Bid],
+  other_won: List<Award>,
+) {
+  require has_one_bid_each(sealed),
+    sealed.map(bid => bid.developer) == other_sealed.map(bid => bid.developer)
+  require are_right(terms, sealed, won), won.all(award => was_offered(award, other_sealed))
+  require are_right(terms, other_sealed, other_won),
+    other_won.all(award => was_offered(award, sealed))
+  claim won == other_won
+
+  prove are_fair(terms, sealed, other_won) and are_fair(terms, other_sealed, won)
+
+  ranks_go_by_developers(sealed, other_sealed, won)
+  ranks_go_by_developers(sealed, other_sealed, other_won)
+  prove are_as_good(won, other_won, terms.site.plots, sealed)
+  prove are_as_good(other_won, won, terms.site.plots, other_sealed)
+  prove every plot in terms.site.plots {
+    rank_at(plot, sealed, won) == rank_at(plot, sealed, other_won)
+  }
+
+  winners_settle_awards(terms, sealed, won, other_won)
 }
