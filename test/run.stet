@@ -1,12 +1,12 @@
-// Runs the largest auction that the limits allow through the built server, and kills the server
-// between the bidding and the closing. The program's path is in PROGRAM, and its address in URL.
+// Runs two auctions of the largest size through the built server, and kills the server between the
+// bidding and the closing. The program's path is in PROGRAM, and its address in URL.
 import exec
 import json { Json }
 import settings
 import tasks
 import web
 import ../src/pricing { Offer }
-import ../src/terms { Amount, Terms, max_bidders }
+import ../src/terms { Amount, Money, Terms, max_bidders }
 import ../src/wind { Plot, Rose, Site, Wake, max_plots }
 
 const password = "a long password"
@@ -14,7 +14,7 @@ const password = "a long password"
 data Login is Json { name: Text, password: Text }
 data Session is Json { token: Text }
 data Auction is Json { id: Text, status: Text }
-data Award { developer: Text, bid: Amount, steps: Int, price: Amount }
+data Award { plot: Text, developer: Text, bid: Amount, steps: Int, price: Amount }
 data Published is Json { awards: List<Award> }
 
 // Starts the server, and waits until it says that it's ready.
@@ -44,7 +44,7 @@ fn client_for(name: Str, route: Url) -> web.Client {
 }
 
 // A square map, in which every farm takes wind from every other plot.
-fn largest_terms(closes_at: Moment) -> Terms {
+fn square_terms(closes_at: Moment) -> Terms {
   site = Site {
     plots: List.filled_by(max_plots, at => Plot {
       name: "{at}".pad_start(80),
@@ -61,7 +61,7 @@ fn largest_terms(closes_at: Moment) -> Terms {
 // Each firm outbids the one before on every plot, and by more on later plots. That's hard on the
 // search, since every layout can be awarded and each new plot moves every winner. The best outcome
 // gives the plots to the last firms, in order.
-fn offers_of(firm: Int, plots: [Plot]) -> List<Offer> {
+fn square_offers(firm: Int, plots: [Plot]) -> List<Offer> {
   List.filled_by(plots.size, at => Offer {
     plot: plots[at].name,
     price: Amount(999_999_000_000 + (firm + 1) * (at + 1)),
@@ -69,11 +69,63 @@ fn offers_of(firm: Int, plots: [Plot]) -> List<Offer> {
   })
 }
 
-fn main() {
-  var server = start()
-  agency = client_for("agency", "/login")
-  firms = List.filled_by(max_bidders, firm => client_for("firm{firm}", "/join"))
-  terms = largest_terms(Clock.now() + 15s)
+// Four rows of four, A1 to D4. A farm takes 12% from the next plot in its row, and 4% from the one
+// after.
+fn rows_terms(closes_at: Moment) -> Terms {
+  site = Site {
+    plots: List.filled_by(max_plots, at => Plot {
+      name: "{["A", "B", "C", "D"][at / 4]}{at % 4 + 1}",
+      east: at % 4 * 1_000,
+      north: at / 4 * 10_000,
+    }),
+    wind_from: Rose { w: 100 },
+    wake: Wake { loss_percent: 20, reach: 2_500 },
+  }
+
+  Terms { title: "Four Rows", closes_at, site, step_percent: 5, reserve: 50, plot_limit: 2 }
+}
+
+// Each firm's price and discount for each plot. A different rule decides each row.
+table rows_offer(firm: Int, plot: Str) -> (Money, Money) {
+  // A2 is a buffer: it would pay 89, and take 91 off the others.
+  0        | "A1"                 => (100, 0)
+  1        | "A2"                 => (89, 0)
+  0        | "A3"                 => (200, 30)
+  2        | "A4"                 => (100, 1)
+  // Discounts take B2 just below the reserve, and B4 exactly to it.
+  3        | "B1" or "B3"         => (100, 0)
+  4        | "B2"                 => (70, 10.01)
+  5        | "B4"                 => (70, 10)
+  // Firm 6 is highest on all four, and gets the two where its lead is largest.
+  6        | "C1" or "C3"         => (100, 0)
+  6        | "C2" or "C4"         => (110, 0)
+  7        | "C1" or "C3"         => (60, 0)
+  7        | "C2" or "C4"         => (109, 0)
+  // Most firms tie for the first three, and the last two firms for the last plot.
+  8..=99   | "D1" or "D2" or "D3" => (60, 0)
+  98 or 99 | "D4"                 => (60, 0)
+  _        | _                    => (49.99, 0)
+}
+
+const rows_awards = "A1 firm0 100.00, A3 firm0 200.00, A4 firm2 98.00, "
+  + "B1 firm3 100.00, B3 firm3 100.00, B4 firm5 50.00, "
+  + "C1 firm6 100.00, C2 firm7 109.00, C3 firm6 100.00, C4 firm7 109.00, "
+  + "D1 firm8 60.00, D2 firm8 60.00, D3 firm9 60.00, D4 firm98 60.00"
+
+fn rows_offers(firm: Int, plots: [Plot]) -> List<Offer> {
+  plots.map(plot => {
+    (price, discount_per_step) = rows_offer(firm, plot.name)
+    Offer { plot: plot.name, price, discount_per_step }
+  })
+}
+
+// Announces an auction, has each firm bid in turn, and returns its id.
+fn take_bids(
+  agency: web.Client,
+  firms: [web.Client],
+  terms: Terms,
+  offers_of: fn(Int, [Plot]) -> List<Offer>,
+) -> Text {
   id = agency.post_json<Auction>("/auctions", json.encode(terms)).id
   for firm, client in firms {
     _ = agency.request("/auctions/{id}/bidders/firm{firm}", web.Request { method: "PUT" })
@@ -81,19 +133,44 @@ fn main() {
     _ = client.request("/auctions/{id}/bid", web.Request { method: "PUT", body: :json(bid) })
   }
 
-  _ = exec.stop(server, :kill, 0s)
-  server = start()
+  id
+}
+
+fn wait_for_awards(agency: web.Client, id: Str, terms: Terms) -> List<Award> {
   while agency.get_json<Auction>("/auctions/{id}").status != "awarded" {
     if Clock.now() > terms.closes_at + 1m { panic("the awards are late") }
     _ = tasks.sleep(100ms)
   }
 
   Log.line("awarded {Clock.now() - terms.closes_at} after closing")
-  awards = agency.get_json<Published>("/auctions/{id}/awards").awards
+  agency.get_json<Published>("/auctions/{id}/awards").awards
+}
+
+fn main() {
+  var server = start()
+  agency = client_for("agency", "/login")
+  firms = List.filled_by(max_bidders, firm => client_for("firm{firm}", "/join"))
+  square = square_terms(Clock.now() + 15s)
+  square_id = take_bids(agency, firms, square, square_offers)
+  rows = rows_terms(Clock.now() + 15s)
+  rows_id = take_bids(agency, firms, rows, rows_offers)
+
+  _ = exec.stop(server, :kill, 0s)
+  server = start()
+
+  awards = wait_for_awards(agency, square_id, square)
   if awards.size != max_plots { panic("a plot is empty") }
   for at, award in awards {
     if award.developer != "firm{max_bidders - max_plots + at}" { panic("a winner is wrong") }
     if award.price != award.bid - Amount(1_000) * award.steps { panic("a price is wrong") }
+  }
+
+  won = wait_for_awards(agency, rows_id, rows)
+    .map(award => "{award.plot} {award.developer} {award.price}")
+    .join(", ")
+  if won != rows_awards {
+    Log.line("the four rows went to {won}")
+    panic("an award is wrong")
   }
 
   if exec.stop(server, :term, 10s) is not :exited(0) { panic("the server didn't stop cleanly") }
