@@ -2,6 +2,7 @@ import random
 import ./model { Sale, plain_decide, random_bids, random_terms }
 import ./pricing { Offers }
 import ./samples { offer, sample_terms }
+import ./wind { Plot }
 
 fn bid(developer: Str, offers: Offers) -> Bid { Bid { developer, offers } }
 
@@ -54,11 +55,32 @@ test "a farm beats an empty plot that raises the same" {
     == "east ann 0.00"
 }
 
+fn sales_of(terms: Terms, bids: [Bid]) -> List<Sale> {
+  decide(terms, bids)
+    .map(award => Sale { plot: award.plot.name, developer: award.developer, price: award.price })
+}
+
 test "the awards are the best of all the ways to hand out the plots" (seed: u32) {
   var rng = random.new(seed)
   terms = random_terms(edit rng)
   bids = random_bids(edit rng, terms.site.plots)
-  sales = decide(terms, bids)
-    .map(award => Sale { plot: award.plot.name, developer: award.developer, price: award.price })
-  expect plain_decide(terms, bids) == some(sales)
+  expect plain_decide(terms, bids) == some(sales_of(terms, bids))
+}
+
+// The model is too slow for ten plots and eight bidders, but it can decide each half.
+test "two far-apart maps with their own bidders are awarded as each would be alone" (seed: u32) {
+  var rng = random.new(seed)
+  near = random_terms(edit rng)
+  var far = copy near, both = copy near
+  far.site.plots = random_terms(edit rng).site.plots
+    .map(plot => Plot { ..plot, name: "far {plot.name}", east: plot.east + 100_000 })
+  both.site.plots = near.site.plots + far.site.plots
+
+  near_bids = random_bids(edit rng, near.site.plots)
+  far_bids = random_bids(edit rng, far.site.plots)
+    .map(each => Bid { ..each, developer: "far {each.developer}" })
+  sales = sales_of(both, far_bids + near_bids)
+  expect plain_decide(near, near_bids)
+    == some(sales.filter(sale => not sale.plot.starts_with("far")))
+  expect plain_decide(far, far_bids) == some(sales.filter(sale => sale.plot.starts_with("far")))
 }
