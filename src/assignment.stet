@@ -68,8 +68,6 @@ pub fn assign(plots: [Merits], limit: PlotLimit) -> List<Size>? {
 
   var winners = List<Size>()
   while winners.size < plots.size {
-    invariant is_allowed(plots, limit, winners) and is_best(plots, limit, winners.size, winners)
-
     proof more_plots_are_no_easier(plots, limit, winners.size + 1)
     winners = try add_plot(plots, limit, winners)
   }
@@ -146,18 +144,13 @@ fn best_vacancies(plots: [Merits], winners: [Size]) -> List<Vacancy?> {
   vacancies.push(Vacancy { gain: Merit {}, winner_moves_to: new_plot })
   while has_improved {
     invariant are_possible(plots, winners, vacancies) and are_attainable(plots, winners, vacancies)
-    invariant has_improved or are_settled(plots, winners, vacancies, 0)
 
     has_improved = false
     for to in reverse 0..new_plot + 1 {
-      invariant are_possible(plots, winners, vacancies)
-        and are_attainable(plots, winners, vacancies)
       invariant has_improved or are_settled(plots, winners, vacancies, to)
 
       gain_so_far = vacancies[to]?.gain else continue
       for from, winner in winners {
-        invariant are_possible(plots, winners, vacancies)
-          and are_attainable(plots, winners, vacancies)
         invariant vacancies[to] is not none and gain_so_far.worth() == gain_at(vacancies, to)
         invariant has_improved or are_settled(plots, winners, vacancies, to + 1)
         invariant has_improved
@@ -198,14 +191,8 @@ fn best_taker(
       best_gain.worth() == gain_by(plots, vacancies, at, taker)
     }
 
-    invariant is_best_taker(plots, limit, winners, vacancies, plot, best)
-
     gain_so_far = vacancy?.gain else continue
     for bidder, merit in plots[plot] {
-      invariant if best is some((at, taker)) {
-        best_gain.worth() == gain_by(plots, vacancies, at, taker)
-      }
-
       invariant is_best_taker(plots, limit, winners, vacancies, plot, best)
       invariant every tried in 0..bidder {
         is_no_better(plots, limit, winners, vacancies, plot, tried, best)

@@ -145,9 +145,10 @@ fn best_outcome(terms: Terms, lots: [Frozen<Lot>]) -> Outcome {
   claim every layout in 0..(1 << lots.size) { beats_layout(result, terms, lots, layout) }
 
   var best = Outcome {}
-  proof empty_layout_has_no_lots(lots)
   for layout in 0..(1 << lots.size) {
     invariant best.is_possible(terms, lots)
+
+    // No earlier layout can do better, whoever wins it.
     invariant every tried in 0..layout { beats_layout(best, terms, lots, tried) }
 
     outcome = outcome_of(terms, lots, layout) else continue

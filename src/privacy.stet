@@ -88,8 +88,6 @@ pub proof fn losing_offers_change_no_award(
     other_won.all(award => was_offered(award, sealed))
   claim won == other_won
 
-  prove are_fair(terms, sealed, other_won) and are_fair(terms, other_sealed, won)
-
   ranks_go_by_developers(sealed, other_sealed, won)
   ranks_go_by_developers(sealed, other_sealed, other_won)
   prove are_as_good(won, other_won, terms.site.plots, sealed)

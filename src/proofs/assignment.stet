@@ -94,7 +94,7 @@ proof fn worth_after_move(plots: [Merits], winners: [Size], plot: Int, bidder: S
       + worth_of(plots, plot, bidder)
 }
 
-pub proof fn worth_after_push(plots: [Merits], winners: [Size], bidder: Size) {
+proof fn worth_after_push(plots: [Merits], winners: [Size], bidder: Size) {
   claim total_worth(plots, winners + [bidder])
     == total_worth(plots, winners) + worth_of(plots, winners.size, bidder)
 }
@@ -188,8 +188,9 @@ proof fn rivals_gain_no_more(
       <= total_worth(plots, winners) + gain_by(plots, vacancies, at, taker)
 
   if winners.count(winner => winner == bidder) < limit {
+    // This is where the induction ends.
     prove is_no_better(plots, limit, winners, vacancies, plot, bidder, best)
-    prove total_worth(plots, rivals) <= total_worth(plots, winners)
+      and total_worth(plots, rivals) <= total_worth(plots, winners)
   } else {
     from = plot_given_up(winners, rivals, bidder)
     prove gains_nothing(plots, winners, vacancies, from, plot)
@@ -227,7 +228,6 @@ proof fn best_taker_is_enough(
     (others, bidder) = (rivals[..new_plot], rivals[new_plot])
     prove rivals == others + [bidder]
     first_plots_are_allowed(plots, limit, rivals, new_plot)
-    worth_after_push(plots, others, bidder)
     rivals_gain_no_more(plots, limit, winners, vacancies, best, others, new_plot, bidder)
   }
 }

@@ -13,8 +13,6 @@ spec fn farms_in(layout: Size, lots: [Frozen<Lot>]) -> [Plot] {
   chosen(layout, lots).map(lot => lot.plot)
 }
 
-proof fn empty_layout_has_no_lots(lots: [Frozen<Lot>]) { claim chosen(0, lots).size == 0 }
-
 proof fn layout_picks_farms(layout: Size, lots: [Frozen<Lot>], plots: [Plot], farms: [Plot]) {
   require are_lots_of(lots, plots)
   require every lot in lots { has_farm(layout, lot.position) == farms.has(lot.plot) }

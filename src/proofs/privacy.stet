@@ -30,11 +30,6 @@ proof fn farms_are_apart(terms: Terms, farms: [Plot]) {
   prove every i in 0..plots.size {
     every j in 0..i { plots[i].name != plots[j].name }
   }
-
-  kept = plots.filter(plot => farms.has(plot))
-  prove every i in 0..kept.size {
-    every j in 0..i { kept[i].name != kept[j].name }
-  }
 }
 
 proof fn one_offer_for_a_plot(sealed: [Bid], award: Award, other: Award) {
@@ -44,7 +39,6 @@ proof fn one_offer_for_a_plot(sealed: [Bid], award: Award, other: Award) {
 
   if sealed.first_where(bid => bid.developer == award.developer) is some(bid) {
     prove bid.offers.has(award.offer) and bid.offers.has(other.offer)
-    prove bid.offers.count(offer => award.offer.plot == offer.plot) == 1
   }
 }
 
@@ -61,11 +55,6 @@ proof fn winners_settle_awards(terms: Terms, sealed: [Bid], won: [Award], other_
 
   claim won == other_won
 
-  prove every plot in terms.site.plots { farms.has(plot) == other_farms.has(plot) } by {
-    rank_names_the_winner(terms, sealed, won, plot)
-    rank_names_the_winner(terms, sealed, other_won, plot)
-  }
-
   filter_same(terms.site.plots, plot => farms.has(plot), plot => other_farms.has(plot))
   prove farms == other_farms
   prove every at, award in won { award == other_won[at] } by {
@@ -73,7 +62,6 @@ proof fn winners_settle_awards(terms: Terms, sealed: [Bid], won: [Award], other_
     prove award.plot == other.plot and terms.site.plots.has(award.plot)
     rank_names_the_winner(terms, sealed, won, award.plot)
     rank_names_the_winner(terms, sealed, other_won, award.plot)
-    prove award.developer == other.developer
     one_offer_for_a_plot(sealed, award, other)
     prove award.upwind == other.upwind
   }

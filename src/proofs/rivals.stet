@@ -54,14 +54,6 @@ spec fn bidder_of(award: Award, bids: [Bid]) -> Size {
   bids.find_where(bid => bid.developer == award.developer) else 0
 }
 
-proof fn lot_has_the_offer(lot: Lot, bids: [Bid], award: Award) {
-  require bids.size <= max_bidders, has_one_bid_each(bids), lot.has_offers_from(bids)
-  require award.plot == lot.plot, was_offered(award, bids)
-  claim bidder_of(award, bids) < bids.size
-    and bids[bidder_of(award, bids)].developer == award.developer
-  claim lot.offers[bidder_of(award, bids)] == award.offer
-}
-
 proof fn fair_awards_can_win(terms: Terms, bids: [Bid], lots: [Frozen<Lot>], awards: [Award]) {
   require bids.size <= max_bidders,
     has_one_bid_each(bids),
@@ -78,13 +70,6 @@ proof fn fair_awards_can_win(terms: Terms, bids: [Bid], lots: [Frozen<Lot>], awa
       and winners[at] < bids.size
       and bids[winners[at]].developer == award.developer
       and lots[at].offers[winners[at]] == award.offer
-  } by {
-    lot_has_the_offer(lots[at], bids, award)
-  }
-
-  prove every at, award in awards {
-    winners.count(winner => winner == winners[at])
-      == awards.count(other => other.developer == award.developer)
   }
 }
 
@@ -120,7 +105,6 @@ proof fn worth_adds_up(
   if count > 0 {
     last = count - 1
     worth_adds_up(terms, bids, lots, winners, awards, last)
-    prove digit_of(lots[last], bids, awards) == max_bidders - winners[last]
   }
 }
 
@@ -154,24 +138,13 @@ proof fn worth_from_awards(
   worth_adds_up(terms, bids, lots, winners, awards, lots.size)
 }
 
-proof fn leading_digit_splits_off(lots: [Frozen<Lot>], bids: [Bid], awards: [Award], from: Int) {
-  require 0 <= from < lots.size, lots[from].position == from
-  claim precedence_of(lots[from..], bids, awards)
-    == place_value_at(from) * digit_of(lots[from], bids, awards)
-      + precedence_of(lots[from + 1..], bids, awards)
-}
-
 proof fn later_digits_count_less(lots: [Frozen<Lot>], bids: [Bid], awards: [Award], from: Int) {
   require 0 <= from <= lots.size <= max_plots, bids.size <= max_bidders
   require every at, lot in lots { lot.position == at }
   decreases lots.size - from
   claim 0 <= precedence_of(lots[from..], bids, awards) < place_value_at(from - 1)
 
-  if from < lots.size {
-    later_digits_count_less(lots, bids, awards, from + 1)
-    prove 0 <= digit_of(lots[from], bids, awards) <= max_bidders
-    leading_digit_splits_off(lots, bids, awards, from)
-  }
+  if from < lots.size { later_digits_count_less(lots, bids, awards, from + 1) }
 }
 
 proof fn first_difference_decides(
@@ -192,15 +165,11 @@ proof fn first_difference_decides(
   decreases first - from
   claim precedence_of(lots[from..], bids, earlier) > precedence_of(lots[from..], bids, later)
 
-  leading_digit_splits_off(lots, bids, earlier, from)
-  leading_digit_splits_off(lots, bids, later, from)
   if from < first {
     first_difference_decides(lots, bids, earlier, later, from + 1, first)
-    prove digit_of(lots[from], bids, earlier) == digit_of(lots[from], bids, later)
   } else {
     later_digits_count_less(lots, bids, earlier, from + 1)
     later_digits_count_less(lots, bids, later, from + 1)
-    prove digit_of(lots[from], bids, earlier) > digit_of(lots[from], bids, later)
   }
 }
 
