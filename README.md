@@ -86,24 +86,47 @@ Amounts and percentages have up to two decimal places, and an amount is at most 
 
 ## What's proved, and what's tested
 
-Proved of every set of awards that's worked out (src/layouts.stet):
+The proofs trust the library's store, sign-in and JSON. They cover calls that return, so they don't
+say that awards are ever published.
+
+**Proved of the awards that any route or job saves,** against the auction's stored terms and all of
+its stored bids (src/fairness.stet, src/state.stet, src/access.stet):
 - Each winner pays its own offer for that plot, less its stated discount for each whole step of wind
   that's lost to the awarded farms.
 - No price is below the reserve, or above the offer.
 - No developer receives more plots than the limit, and no plot is awarded twice.
+- No other awards that keep those rules would raise more, and ties go as described above.
+- An award's `upwind` names just the awarded farms that take wind from it, with the right amounts.
+  They add up to its `lost_percent`, to at most 100%, and that gives its steps.
 
-Proved of every route and job, trusting the library's store and sign-in (src/state.stet,
-src/access.stet, src/main.stet):
+The first three are also checked as the awards are saved. Awards that were saved by an earlier
+version aren't checked again.
+
+**Proved of lost wind** (src/wind.stet): it's exactly what the rule above gives. A farm takes nothing
+unless the wind sometimes blows from its side of the plot.
+
+**Proved of every route and job** (src/state.stet, src/main.stet):
+- Only the agency announces an auction or admits a bidder.
 - Only its developer changes a bid, and only after admission and before closing.
 - An auction never closes early or reopens, and its terms and awards never change.
-- A stored bid is only read for its own developer, or to decide an auction that has closed.
+- A stored bid is only read for its own developer, or to decide and check a closed auction's awards.
 
-Checked as each change is saved, and tested: only the agency announces auctions and admits bidders.
+**Proved of the functions that the handlers call** (src/bids.stet, src/awards.stet,
+src/privacy.stet). That each handler passes on its inputs, and sends that reply, is only tested.
+- A well-formed bid is accepted exactly if it's in time, from an admitted developer, and for plots on
+  the map. Its offers are saved as they were sent.
+- The published winners, figures, revenue and empty plots are those of the saved awards.
+- Adding, changing or removing a stored bid changes no reply or refusal that anyone else gets from
+  the five GET routes under /auctions.
+- Those routes also show the awards, which hold nothing of an offer that lost, even one of a
+  winner's. If the same developers bid in the same order, and two sets of bids differ only in offers
+  that lose, their awards are equal. Anyone can still infer that no other offer was good enough to
+  win. Nothing is proved about how long a reply or a decision takes.
 
-Only tested:
-- That the awards raise the most, and how ties go. The proofs would allow awarding nothing, so small
-  auctions are compared with a search of every outcome, and the largest with a known answer.
-- How much wind one farm takes from one plot.
-- That closing gathers the right bids, and publishes and explains what was worked out, even through
-  crashes and races.
-- That no reply gives away a sealed or losing bid.
+**Only tested:**
+- That the search ends without a panic, and that its awards are published, even through crashes and
+  races. Generated auctions of up to 10 plots are compared with a plain model. Two of 16 plots and
+  100 bidders have known answers, one with a buffer, a reserve and a limit that bind, and ties.
+- That a later bid is stored as the later one, and an admitted developer under its own name.
+- The wording of each `explanation`, and the lists in `shadows` and `buffer_for`.
+- That no reply to a write gives away someone else's bid.

@@ -19,7 +19,7 @@ import ./closing
 import ./privacy
 import ./state { State, agency_role, database }
 
-// A sealed bid is only read for its own developer, or to decide its auction.
+// A sealed bid is only read for its own developer, or to decide and check its auction's awards.
 claim never uses private_rows.read_as except [access.own_bid, access.open_bids]
 claim never uses access.open_bids except [closing.decide, closing.publish, State.rules]
 
