@@ -238,6 +238,21 @@ test "closing publishes the awards, with the discounts explained and the buffers
   })
 }
 
+test "a developer can be admitted and win under any name that it can sign up with" with scenarios {
+  name = each("bids@gale.example", "Wind@Sea", "Ørsted Wind", "50% + more?")
+  with_server(() => {
+    agency = log_in("agency")
+    auction = announce(agency)
+    login = json.object().put("name", name).put("password", "a long password").finish()
+    developer = as_user(name).with_login(anonymous().post("/join", login))
+    expect agency.put("{auction}/bidders/{name.percent_encode()}", "").status() == 204
+    _ = bid(developer, auction, [offer("west", 100, 0)])
+
+    wait(1h)
+    expect winners(auction) == "west {name} 100.00"
+  })
+}
+
 test "each auction counts only its own bids, as they stood at closing" with scenarios {
   with_server(() => {
     agency = log_in("agency")
