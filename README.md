@@ -65,6 +65,10 @@ A and C are awarded. B stays empty, since it would pay 50 and take 60 more off C
 | `GET /auctions/:id/awards` | anyone | Shows the awards and the empty plots, or 409 until they're published |
 | `GET /healthz` | anyone | Says that the server is up |
 
+Anyone can sign up under any free name, even an email address, and nothing checks that it's theirs.
+So the agency should get the exact name from the developer before admitting it. A winner's name is
+published.
+
 A refusal looks like `{"error": "closed", "message": "this auction has closed"}`.
 
 An auction has at most 16 plots and 100 bidders, and at that size is decided in about two seconds.

@@ -15,7 +15,10 @@ pub fn add_routes(edit router: http.Router<Text>) {
 fn admit(agency: Staff<Text>, request: Request, id: Str, name: Str) -> Response {
   database.write(request, agency, (state, tx) => {
     _ = state.open_auction(id, tx.now)
-    developer = error.found(tx.members.by_name(name))
+
+    // `by_name` would miss a name with an @, which it takes for an unconfirmed email address. No
+    // name is confirmed here, so the agency has to know whose account it's admitting.
+    developer = error.found(tx.members.any_by_name(name))
     if developer.role >= agency_role {
       fail error.conflict("the agency can't bid", code: "not_a_developer")
     }
