@@ -18,14 +18,15 @@ test "empty plots earn no discount" {
     == "ann bid 100.00 for east, which loses no wind, and pays 100.00."
 }
 
-test "an explanation shows each farm's full share, though no more than all the wind is lost" {
+test "an explanation says why, when the farms' shares come to more than all the wind" {
   var terms = sample_terms()
   terms.site.wake = Wake { loss_percent: 100, reach: 10_000 }
-  expect east_among([0, 1, 2], terms)
-    .explanation(terms)
-    .contains(
-      "loses 100.00% of its wind (80.00% to west, 90.00% to middle). That is 20 whole steps"
-    )
+  award = Award(terms, terms.site.plots, terms.site.plots[2], "ann", offer("east", 200, 7.5))
+  expect award.explanation(terms)
+    == "ann bid 200.00 for east, which loses 100.00% of its wind "
+      + "(80.00% to west, 90.00% to middle; those add up to 170.00%, "
+      + "but a plot can't lose more than all of its wind). "
+      + "That is 20 whole steps of 5.00% at 7.50 each, so it gets 150.00 off and pays 50.00."
 }
 
 test "only a whole step earns a discount" {
