@@ -24,7 +24,7 @@ SPEC.md is silent on these. Each says what was decided for now.
 6. Only I can change my bid, and only before closing.
 7. Published terms and awards never change.
 8. A discount's explanation names just the awarded farms that take that plot's wind, and its figures
-   add up.
+   add up. If their shares come to more than all the wind, it says so.
 
 ## Other rules
 - A bid needn't cover every plot. Its offers stand alone, so a developer may win any of them.

@@ -1,7 +1,7 @@
 // What a developer offers for a plot, and what it pays if it wins.
 import json { Json }
 import ./terms { Amount, Money, Terms }
-import ./wind { Percent, Plot, PlotName, Site, max_plots }
+import ./wind { Percent, Percentage, Plot, PlotName, Site, max_plots }
 
 pub data Offer { plot: PlotName, price: Money, discount_per_step: Money }
 pub Offer is Json
@@ -86,7 +86,12 @@ pub fn Award.explanation(self, terms: Terms) -> Text {
   opening = "{@developer} bid {@offer.price} for {@plot.name}"
   if @upwind.is_empty() { return "{opening}, which loses no wind, and pays {@price}." }
 
-  causes = @upwind.map(farm => "{farm.lost_percent}% to {farm.plot}").join(", ")
+  var causes = @upwind.map(farm => "{farm.lost_percent}% to {farm.plot}").join(", ")
+  total = Percentage.units(@upwind.sum(farm => farm.lost_percent.units))
+  if total > @lost_percent {
+    causes += "; those add up to {total}%, but a plot can't lose more than all of its wind"
+  }
+
   "{opening}, which loses {@lost_percent}% of its wind ({causes}). "
     + "That is {@steps.with_noun("whole step", "whole steps")} of {terms.step_percent}% "
     + "at {@offer.discount_per_step} each, so it gets {@discount()} off and pays {@price}."

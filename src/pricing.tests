@@ -1,6 +1,6 @@
 import random
 import ./samples { offer, sample_terms }
-import ./wind { Percentage, Wake }
+import ./wind { Wake }
 
 // Awards the east plot to Ann, when the plots at these positions get farms.
 fn east_among(positions: [Size], terms: Terms = sample_terms()) -> Award {
@@ -31,10 +31,10 @@ test "an explanation says why, when the farms' shares come to more than all the 
 }
 
 fn figures_in(text: Str) -> List<Amount> {
-  text.words().filter_map(word => Amount.read(word.trim_chars(punctuation)))
+  text.replace(",", "").words().filter_map(word => Amount.read(word.trim_chars(punctuation)))
 }
 
-const punctuation = ascii_set("(%),;.")
+const punctuation = ascii_set("(%);.")
 
 // This reads only the sentence, as a winner would, and none of the award's fields.
 test "a winner can follow each figure of its explanation from those before it" (seed: u32) {
