@@ -23,7 +23,9 @@ fn admit(agency: Staff<Text>, request: Request, id: Str, name: Str) -> Response 
       fail error.conflict("the agency can't bid", code: "not_a_developer")
     }
 
-    state.bidders.put((id, developer.id), Bidder { name: developer.name })
+    if state.bidders.has((id, developer.id)) { return http.empty(204) }
+
+    state.bidders.insert((id, developer.id), Bidder { name: developer.name })
     if state.bidders.count_under(id) > max_bidders {
       fail error.conflict("this auction has no room for another bidder", code: "too_many_bidders")
     }

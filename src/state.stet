@@ -117,8 +117,8 @@ pub State is saved_state.Stored {
       proved require adds_right_awards(before, after)
     }
 
-    admitted_in_time = bidders.all_changes(before.bidders, ((id, _), _, later) => {
-      later is not none and tx.role >= agency_role and before.is_open(id, tx.now)
+    admitted_in_time = bidders.all_changes(before.bidders, ((id, _), earlier, _) => {
+      earlier is none and tx.role >= agency_role and before.is_open(id, tx.now)
     })
 
     kept_admitted_in_time = tx.keeps_rule(

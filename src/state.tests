@@ -59,6 +59,12 @@ test "only the agency admits a bidder, before closing and for good" {
   )
 }
 
+test "an admitted developer's bid can't be put under another name" {
+  expect not is_allowed(with_ann_admitted(), "agency", state => {
+    state.bidders.put(("bank", "ann"), Bidder { name: "Bo" })
+  })
+}
+
 fn seal_for_ann(edit state: State, readable_by: Str = "ann") {
   bid = SealedBid { offers: [offer("west", 100, 5)], sealed_at: Moment.epoch(), sequence: "1" }
   state.bids.put(("bank", "ann"), Private(readable_by, bid))
