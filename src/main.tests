@@ -282,6 +282,26 @@ test "a tie goes to the earlier bid, and replacing a bid gives up its place" wit
   })
 }
 
+test "a tie goes to the earlier bid, even if the clock is set back between the two" with scenarios {
+  is_restarted = each(false, true)
+  with_server(() => {
+    agency = log_in("agency")
+    auction = announce(agency)
+    (ann, bo) = (admit(agency, auction, "ann"), admit(agency, auction, "bo"))
+    wait(30m)
+    expect bid(bo, auction, [offer("west", 100, 0)]).status() == 204
+    move_clock(-20m)
+    if is_restarted {
+      scenarios.kill()
+      scenarios.start([])
+    }
+
+    expect bid(ann, auction, [offer("west", 100, 0)]).status() == 204
+    wait(1h)
+    expect winners(auction) == "west bo 100.00"
+  })
+}
+
 test "setting the clock back doesn't reopen an auction" with scenarios {
   with_server(() => {
     agency = log_in("agency")
