@@ -14,6 +14,18 @@ SPEC.md is silent on these. Each says what was decided for now.
   anyone could bid, a second account would get around the limit.
 - **Can the agency correct a mistake?** No. It can't edit or cancel an auction, or take back an
   admission, since bidders rely on those.
+- **Who runs the server?** Someone whom bidders trust. Its files hold the bids unencrypted, and its
+  log shows which account bid and when. If that's the agency, rule 5 needs an independent host, or
+  bids that are encrypted until closing.
+- **How does the agency know whose account it admits?** By asking the developer. A rival can sign up
+  first under a firm's name or email address, or a look-alike such as "gаle" with a Cyrillic а. If
+  that's admitted, the rival has a second plot limit. The agency could hand out invitations instead.
+- **May the delay before the awards hint at the losing bids?** Yes. With the same awards for 16
+  plots, one bidder took 0.25 s and a hundred took 1.2 s. Publishing at a fixed time would hide that.
+- **Is a plot that nobody bid for a buffer?** It's shown as one. `buffer_for` names the awarded plots
+  that a farm there would take wind from, since saying why it's empty would give away losing bids.
+- **Does sending the same bid again give up its place in a tie?** Yes, unless it repeats the first
+  one's `idempotency-key` header. An unchanged bid could keep its place instead.
 
 ## Rules that must always hold
 1. A winner pays exactly its bid, less its stated discounts for the farms actually awarded upwind.
@@ -32,7 +44,10 @@ SPEC.md is silent on these. Each says what was decided for now.
 - Replacing a bid replaces all of its offers, and gives up its place in a tie.
 - A bid that arrives exactly at `closes_at` is too late.
 - If the server is down at closing, the auction is decided when it's back. Bidding isn't extended.
-- An empty plot's `buffer_for` names the awarded plots that a farm there would take wind from. It
-  doesn't say whether anyone bid for it.
+- A title has at most 200 bytes, and a plot's name 80. Plot names have to match exactly, so "A", "a"
+  and "A " are three plots.
+- An account's name has at most 64 bytes and no slash, and its case doesn't matter.
+- Admitting a developer again changes nothing.
 - The agency's accounts can't bid.
-- An account can't be deleted or renamed, and there's no password reset.
+- An account can't be deleted or renamed, and there's no password reset. Changing `AGENCY_PASSWORD`
+  has no effect once that account exists, and a new `AGENCY_NAME` adds an account beside the old one.

@@ -110,9 +110,11 @@ version aren't checked again.
 unless the wind sometimes blows from its side of the plot.
 
 **Proved of every route and job** (src/state.stet, src/main.stet):
-- Only the agency announces an auction or admits a bidder.
+- Only the agency announces an auction or admits a bidder, and an admission never changes.
 - Only its developer changes a bid, and only after admission and before closing.
-- An auction never closes early or reopens, and its terms and awards never change.
+- An auction never closes early by the server's clock, and never reopens once its closing is saved.
+- Its saved terms and awards never change. `explanation`, `shadows` and `buffer_for` are worked out
+  when they're read, so a new version can change those.
 - A stored bid is only read for its own developer, or to decide and check a closed auction's awards.
 
 **Proved of the functions that the handlers call** (src/bids.stet, src/awards.stet,
@@ -132,5 +134,7 @@ src/privacy.stet). That each handler passes on its inputs, and sends that reply,
   races. Generated auctions of up to 10 plots are compared with a plain model. Two of 16 plots and
   100 bidders have known answers, one with a buffer, a reserve and a limit that bind, and ties.
 - That a later bid is stored as the later one, and an admitted developer under its own name.
+- That a developer can be admitted, and can read back or withdraw its bid.
+- That an auction's terms are saved and shown as they were sent.
 - The wording of each `explanation`, and the lists in `shadows` and `buffer_for`.
 - That no reply to a write gives away someone else's bid.
