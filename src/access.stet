@@ -34,6 +34,7 @@ pub fn open_bids(state: State, id: Str) -> (Terms, List<Bid>) {
       and every at, bid in result.1 {
         state.bidders.row(keys[at])?.name == bid.developer
           and sealed_under(state, keys[at])?.offers == bid.offers
+          and sealed_under(state, keys[at])?.conditions == bid.conditions
       }
   }
 
@@ -42,7 +43,8 @@ pub fn open_bids(state: State, id: Str) -> (Terms, List<Bid>) {
 
   bids = keys_in_order(state, id).map(key => {
     bidder = state.bidders.get(key) else panic("only an admitted developer has a bid")
-    Bid { developer: bidder.name, offers: unseal(state, key).offers }
+    sealed = unseal(state, key)
+    Bid { developer: bidder.name, offers: sealed.offers, conditions: sealed.conditions }
   })
 
   (auction.terms, bids)

@@ -5,7 +5,7 @@
 // That's the method of successive shortest paths, which keeps the assignment optimal at each step.
 part proofs/assignment
 
-import ./terms { Amount, PlotLimit }
+import ./terms { Amount }
 
 // What an award is worth to the agency. `precedence` only settles ties in revenue.
 pub data Merit { revenue: Amount = 0, precedence: i128 = 0 }
@@ -30,10 +30,10 @@ pub spec fn can_have(merits: [Merit?], bidder: Int) -> Bool {
 }
 
 // `winners` has the bidder for each of the first plots.
-pub spec fn is_allowed(plots: [Merits], limit: Int, winners: [Size]) -> Bool {
+pub spec fn is_allowed(plots: [Merits], limits: [Int], winners: [Size]) -> Bool {
   winners.size <= plots.size
     and (every plot, winner in winners { can_have(plots[plot], winner) })
-    and (every bidder in winners { winners.count(winner => winner == bidder) <= limit })
+    and (every bidder in winners { winners.count(winner => winner == bidder) <= limits[bidder] })
 }
 
 pub spec fn worth_of(plots: [Merits], plot: Int, bidder: Int) -> Int {
@@ -49,45 +49,46 @@ pub spec fn total_worth(plots: [Merits], winners: [Size]) -> Int {
 }
 
 // If the first `count` plots can be awarded at all, `found` has winners, and no others are better.
-pub spec fn is_best(plots: [Merits], limit: Int, count: Int, found: List<Size>?) -> Bool {
+pub spec fn is_best(plots: [Merits], limits: [Int], count: Int, found: List<Size>?) -> Bool {
   every rivals: List<Size> {
-    if rivals.size == count and is_allowed(plots, limit, rivals) {
+    if rivals.size == count and is_allowed(plots, limits, rivals) {
       found is some(winners) and total_worth(plots, rivals) <= total_worth(plots, winners)
     }
   }
 }
 
 // Returns the winner of each plot, with the greatest total merit. Returns none if the plots can't
-// all be awarded.
-pub fn assign(plots: [Merits], limit: PlotLimit) -> List<Size>? {
+// all be awarded. `limits` has the most plots that each bidder may win.
+pub fn assign(plots: [Merits], limits: [Int]) -> List<Size>? {
   claim if result is some(winners) {
-    winners.size == plots.size and is_allowed(plots, limit, winners)
+    winners.size == plots.size and is_allowed(plots, limits, winners)
   }
 
-  claim is_best(plots, limit, plots.size, result)
+  claim is_best(plots, limits, plots.size, result)
 
   var winners = List<Size>()
   while winners.size < plots.size {
-    proof more_plots_are_no_easier(plots, limit, winners.size + 1)
-    winners = try add_plot(plots, limit, winners)
+    proof more_plots_are_no_easier(plots, limits, winners.size + 1)
+    winners = try add_plot(plots, limits, winners)
   }
 
   winners
 }
 
 // Given the best winners of the first plots, returns those of one plot more.
-fn add_plot(plots: [Merits], limit: PlotLimit, take winners: List<Size>) -> List<Size>? {
+fn add_plot(plots: [Merits], limits: [Int], take winners: List<Size>) -> List<Size>? {
   require winners.size < plots.size
-  proved require is_allowed(plots, limit, winners) and is_best(plots, limit, winners.size, winners)
+  proved require is_allowed(plots, limits, winners)
+    and is_best(plots, limits, winners.size, winners)
   claim if result is some(more) {
-    more.size == old winners.size + 1 and is_allowed(plots, limit, more)
+    more.size == old winners.size + 1 and is_allowed(plots, limits, more)
   }
 
-  claim is_best(plots, limit, old winners.size + 1, result)
+  claim is_best(plots, limits, old winners.size + 1, result)
 
   var vacancies = best_vacancies(plots, winners)
-  taker = best_taker(plots, limit, winners, vacancies)
-  proof best_taker_is_enough(plots, limit, winners, vacancies, taker)
+  taker = best_taker(plots, limits, winners, vacancies)
+  proof best_taker_is_enough(plots, limits, winners, vacancies, taker)
   var (plot, bidder) = try taker
   spec chains = vacancies
   spec first_winners = winners
@@ -95,9 +96,9 @@ fn add_plot(plots: [Merits], limit: PlotLimit, take winners: List<Size>) -> List
 
   // Each bidder displaces the next, until one takes the new plot.
   while plot < winners.size {
-    invariant is_allowed(plots, limit, winners) and are_possible(plots, winners, vacancies)
+    invariant is_allowed(plots, limits, winners) and are_possible(plots, winners, vacancies)
     invariant plot <= winners.size and can_have(plots[plot], bidder)
-    invariant winners.count(winner => winner == bidder) < limit
+    invariant winners.count(winner => winner == bidder) < limits[bidder]
     invariant winners.size == first_winners.size and chains[plot] is not none
     invariant every at in 0..winners.size {
       vacancies[at] is none or (vacancies[at] == chains[at] and winners[at] == first_winners[at])
@@ -172,7 +173,7 @@ fn best_vacancies(plots: [Merits], winners: [Size]) -> List<Vacancy?> {
 // Returns the plot to vacate, and the bidder under its limit to take it, that gain the most.
 fn best_taker(
   plots: [Merits],
-  limit: PlotLimit,
+  limits: [Int],
   winners: [Size],
   vacancies: [Vacancy?],
 ) -> (Size, Size)? {
@@ -180,10 +181,10 @@ fn best_taker(
   claim if result is some((plot, bidder)) {
     plot < vacancies.size
       and can_have(plots[plot], bidder)
-      and winners.count(winner => winner == bidder) < limit
+      and winners.count(winner => winner == bidder) < limits[bidder]
   }
 
-  claim is_best_taker(plots, limit, winners, vacancies, vacancies.size, result)
+  claim is_best_taker(plots, limits, winners, vacancies, vacancies.size, result)
 
   var best: (Size, Size)? = none, best_gain = Merit {}
   for plot, vacancy in vacancies {
@@ -193,14 +194,14 @@ fn best_taker(
 
     gain_so_far = vacancy?.gain else continue
     for bidder, merit in plots[plot] {
-      invariant is_best_taker(plots, limit, winners, vacancies, plot, best)
+      invariant is_best_taker(plots, limits, winners, vacancies, plot, best)
       invariant every tried in 0..bidder {
-        is_no_better(plots, limit, winners, vacancies, plot, tried, best)
+        is_no_better(plots, limits, winners, vacancies, plot, tried, best)
       }
 
       gain = gain_so_far.plus(merit else continue)
       is_better = best is none or gain > best_gain
-      if is_better and winners.count(winner => winner == bidder) < limit {
+      if is_better and winners.count(winner => winner == bidder) < limits[bidder] {
         best = (plot, bidder)
         best_gain = gain
       }

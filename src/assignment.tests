@@ -1,29 +1,34 @@
 import random
 
 // Each row has one plot's price from each bidder, and 0 stands for no offer.
-fn winners_of(prices: List<List<Amount>>, limit: PlotLimit) -> List<Size>? {
+fn winners_of(prices: List<List<Amount>>, limits: List<Int>) -> List<Size>? {
   assign(
     prices.map(row => row.map(revenue => if revenue > 0 { some(Merit { revenue }) } else { none })),
-    limit,
+    limits,
   )
 }
 
 test "each plot goes to its highest bidder, if the limit allows" {
-  expect winners_of([[9, 8], [7, 1]], 2) is some([0, 0])
+  expect winners_of([[9, 8], [7, 1]], [2, 2]) is some([0, 0])
 }
 
 test "a bidder at its limit gives up the plot that another can best take over" {
-  expect winners_of([[9, 8], [7, 1]], 1) is some([1, 0])
+  expect winners_of([[9, 8], [7, 1]], [1, 1]) is some([1, 0])
+}
+
+test "each bidder has a limit of its own" {
+  expect winners_of([[9, 1], [9, 2], [9, 3]], [2, 1]) is some([0, 0, 1])
+  expect winners_of([[9, 1], [9, 2], [9, 3]], [1, 2]) is some([0, 1, 1])
 }
 
 test "a new plot can move every winner" {
-  expect winners_of([[9, 0, 0, 1], [8, 9, 0, 0], [0, 8, 9, 0], [0, 0, 1, 0]], 1)
+  expect winners_of([[9, 0, 0, 1], [8, 9, 0, 0], [0, 8, 9, 0], [0, 0, 1, 0]], [1, 1, 1, 1])
     is some([3, 0, 1, 2])
 }
 
 test "there's no assignment if a plot would be left over" {
-  expect winners_of([[9, 0], [7, 0]], 1) is none
-  expect winners_of([[9, 8], [0, 0]], 2) is none
+  expect winners_of([[9, 0], [7, 0]], [1, 1]) is none
+  expect winners_of([[9, 8], [0, 0]], [2, 2]) is none
 }
 
 // Tries each bidder who has room for the first plot, and so on for the rest.
@@ -44,9 +49,11 @@ fn most_revenue(prices: [List<Amount>], edit room: List<Int>) -> Amount? {
 test "no other winners would raise more" (seed: u32) {
   var rng = random.new(seed)
   (bidders, limit) = [(6, 1), (7, 1), (3, 2), (4, 2), (2, 3)][rng.below(5)]
+  are_alike = each(true, false)
+  limits = List.filled_by(bidders, _ => if are_alike { limit } else { 1 + rng.below(limit + 1) })
   prices = List.filled_by(6, _ => List.filled_by(bidders, _ => Amount(rng.below(12))))
-  paid =
-    winners_of(prices, limit).map(winners => List.filled_by(6, at => prices[at][winners[at]]).sum())
-  var room = List.filled(bidders, limit)
+  paid = winners_of(prices, limits)
+    .map(winners => List.filled_by(6, at => prices[at][winners[at]]).sum())
+  var room = copy limits
   expect paid == most_revenue(prices, edit room)
 }

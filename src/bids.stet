@@ -6,6 +6,7 @@ import server/private_rows { Private }
 import server/saved_state { Tx }
 import server/verbs { Verbs }
 import ./access
+import ./conditions { Conditions, PlotCount }
 import ./pricing { Offers }
 import ./state { SealedBid, State, database }
 
@@ -15,17 +16,20 @@ pub fn add_routes(edit router: http.Router<Text>) {
   router.write("DELETE /auctions/:id/bid", withdraw)
 }
 
-data NewBid is Json { offers: Offers }
+data NewBid { offers: Offers, max_plots: PlotCount? = none }
+
+// A null is refused, since dropping a condition could give a developer more than it can take on.
+NewBid is Json { null_is_none = false }
 
 // This replaces any earlier bid of the caller's, which loses its place in a tie.
 fn seal(caller: SignedIn<Text>, request: Request, id: Str, new: NewBid) -> Response {
   database.write(request, caller, (state, tx) => {
-    save_bid(edit state, edit tx, id, new.offers)
+    save_bid(edit state, edit tx, id, new)
     http.empty(204)
   })
 }
 
-fn save_bid(edit state: State, edit tx: Tx, id: Str, offers: Offers) {
+fn save_bid(edit state: State, edit tx: Tx, id: Str, new: NewBid) {
   // A bid is accepted exactly if it's in time, from an admitted developer, and for plots on the
   // map.
   spec key = (id, old tx.user_id)
@@ -34,20 +38,25 @@ fn save_bid(edit state: State, edit tx: Tx, id: Str, offers: Offers) {
       and auction.stage is :open
       and old tx.now < auction.terms.closes_at
       and (old state).bidders.row(key) is not none
-      and offers.all(offer => auction.terms.site.plots.any(plot => plot.name == offer.plot)))
+      and new.offers.all(offer => auction.terms.site.plots.any(plot => plot.name == offer.plot)))
 
-  // Its offers are saved as they were sent.
-  claim if succeeds { access.sealed_under(state, key)?.offers == offers }
+  // Its offers and conditions are saved as they were sent.
+  claim if succeeds {
+    access.sealed_under(state, key) is some(saved)
+      and saved.offers == new.offers
+      and saved.conditions.max_plots == new.max_plots
+  }
 
   plots = access.auction_to_bid_in(state, tx, id).terms.site.plots
-  is_on_map = offers.all(offer => plots.any(plot => plot.name == offer.plot))
+  is_on_map = new.offers.all(offer => plots.any(plot => plot.name == offer.plot))
   error.check(is_on_map, "an offer names a plot that isn't on the map", code: "unknown_plot")
 
-  bid = SealedBid { offers, sealed_at: tx.now, sequence: tx.new_id() }
+  conditions = Conditions { max_plots: new.max_plots }
+  bid = SealedBid { offers: new.offers, conditions, sealed_at: tx.now, sequence: tx.new_id() }
   state.bids.put((id, tx.user_id), Private(tx.user_id, bid))
 }
 
-pub data BidResponse is Json { offers: Offers, sealed_at: Moment }
+pub data BidResponse is Json { offers: Offers, max_plots: PlotCount?, sealed_at: Moment }
 
 fn show(caller: SignedIn<Text>, request: Request, id: Str) -> BidResponse {
   database.read(request, state => own(state, caller, id))
@@ -55,7 +64,7 @@ fn show(caller: SignedIn<Text>, request: Request, id: Str) -> BidResponse {
 
 pub fn own(state: State, caller: SignedIn<Text>, id: Str) -> BidResponse {
   bid = error.found(access.own_bid(state, caller, id))
-  BidResponse { offers: bid.offers, sealed_at: bid.sealed_at }
+  BidResponse { offers: bid.offers, max_plots: bid.conditions.max_plots, sealed_at: bid.sealed_at }
 }
 
 fn withdraw(caller: SignedIn<Text>, request: Request, id: Str) -> Response {

@@ -35,18 +35,25 @@ pub spec fn rank_at(plot: Plot, bids: [Bid], awards: [Award]) -> Int {
   ) else bids.size
 }
 
-// Returns whether these awards keep the rules on the price, the reserve and the plot limit. They
-// have to be for different plots of the map, in its order.
+// Returns whether these awards keep the rules on the price, the reserve and the plot limit, and
+// each bid's conditions. They have to be for different plots of the map, in its order.
 pub fn are_fair(terms: Terms, bids: [Bid], awards: [Award]) -> Bool {
   claim never panics
 
   farms = awards.map(award => award.plot)
-  are_in_map_order(farms, terms.site.plots) and awards.all(award => {
-    was_offered(award, bids)
-      and has_exact_price(award, terms, farms)
-      and award.price >= terms.reserve
-      and awards.count(other => other.developer == award.developer) <= terms.plot_limit
-  })
+  are_in_map_order(farms, terms.site.plots)
+    and bids.all(bid => keeps_conditions(bid, awards))
+    and awards.all(award => {
+      was_offered(award, bids)
+        and has_exact_price(award, terms, farms)
+        and award.price >= terms.reserve
+        and awards.count(other => other.developer == award.developer) <= terms.plot_limit
+    })
+}
+
+pub fn keeps_conditions(bid: Bid, awards: [Award]) -> Bool {
+  most = bid.conditions.max_plots else return true
+  awards.count(award => award.developer == bid.developer) <= most
 }
 
 pub fn are_in_map_order(farms: [Plot], plots: [Plot]) -> Bool {

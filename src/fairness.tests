@@ -1,4 +1,5 @@
 // A test that let everything through would be proved too, so these try each way to be unfair.
+import ./conditions { Conditions }
 import ./samples { offer, row_of_three, sample_terms }
 
 const ann = Bid {
@@ -40,6 +41,13 @@ test "a discounted price has to meet the reserve" {
 test "a developer can't have more plots than the limit" {
   expect are_fair(Terms { ..sample_terms(), plot_limit: 3 }, [ann], awards_of([0, 1, 2]))
   expect not are_fair(sample_terms(), [ann], awards_of([0, 1, 2]))
+}
+
+test "a developer can't have more plots than its bid allows" {
+  just_one = Bid { ..ann, conditions: Conditions { max_plots: 1 } }
+  expect are_fair(sample_terms(), [just_one], awards_of([1]))
+  expect not are_fair(sample_terms(), [just_one], awards_of([0, 1]))
+  expect are_fair(sample_terms(), [ann, Bid { ..just_one, developer: "bo" }], awards_of([0, 1]))
 }
 
 test "only plots on the map are awarded, in order and once each" {

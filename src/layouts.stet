@@ -4,7 +4,8 @@ part proofs/layouts, proofs/rivals
 
 import ./assignment { Merit, Merits, assign, can_have, is_allowed, total_worth }
 import ./fairness {
-  are_as_good, are_best, are_fair, are_in_map_order, are_right, rank_at, revenue_of, was_offered,
+  are_as_good, are_best, are_fair, are_in_map_order, are_right, keeps_conditions, rank_at,
+  revenue_of, was_offered,
 }
 import ./pricing { Award, Bid, Offer, steps_lost }
 import ./terms { Terms, max_bidders }
@@ -36,6 +37,9 @@ pub fn decide(terms: Terms, bids: [Bid]) -> List<Award> {
     result.count(award => award.developer == bid.developer) <= terms.plot_limit
   }
 
+  // No developer is awarded plots that break a condition of its bid.
+  claim every bid in bids { keeps_conditions(bid, result) }
+
   // Only plots on the map are awarded, and none of them twice.
   claim every award in result { terms.site.plots.has(award.plot) }
   claim every i in 0..result.size {
@@ -52,7 +56,8 @@ pub fn decide(terms: Terms, bids: [Bid]) -> List<Award> {
     terms.site.plots.size,
     position => Frozen.of(Lot(terms.site.plots[position], position, bids)),
   )
-  best = best_outcome(terms, lots)
+  limits = bids.map(bid => limit_of(terms, bid))
+  best = best_outcome(terms, limits, lots)
   proof layout_is_in_map_order(best.layout, lots, terms.site.plots)
   awards = award_layout(terms, bids, lots_in(best.layout, lots), best.winners)
   proof best_outcome_beats_rivals(terms, bids, lots, best, awards)
@@ -63,6 +68,11 @@ pub fn has_one_bid_each(bids: [Bid]) -> Bool {
   every i in 0..bids.size {
     every j in 0..i { bids[i].developer != bids[j].developer }
   }
+}
+
+// Returns the most plots that this bid may win.
+fn limit_of(terms: Terms, bid: Bid) -> Int {
+  min(terms.plot_limit, bid.conditions.max_plots else terms.plot_limit)
 }
 
 type Position = Int where 0 <= it < max_plots
@@ -140,7 +150,7 @@ spec fn are_apart(lots: [Frozen<Lot>]) -> Bool {
 // A layout, and the bidder who wins each of its lots.
 data Outcome { layout: Size = 0, winners: List<Size> = [], merit: Merit = Merit {} }
 
-fn best_outcome(terms: Terms, lots: [Frozen<Lot>]) -> Outcome {
+fn best_outcome(terms: Terms, limits: [Int], lots: [Frozen<Lot>]) -> Outcome {
   claim result.is_possible(terms, lots)
   claim every layout in 0..(1 << lots.size) { beats_layout(result, terms, lots, layout) }
 
@@ -151,7 +161,7 @@ fn best_outcome(terms: Terms, lots: [Frozen<Lot>]) -> Outcome {
     // No earlier layout can do better, whoever wins it.
     invariant every tried in 0..layout { beats_layout(best, terms, lots, tried) }
 
-    outcome = outcome_of(terms, lots, layout) else continue
+    outcome = outcome_of(terms, limits, lots, layout) else continue
     if outcome.merit > best.merit { best = outcome }
   }
 
@@ -159,7 +169,7 @@ fn best_outcome(terms: Terms, lots: [Frozen<Lot>]) -> Outcome {
 }
 
 // Returns the best outcome that has this layout, or none if its lots can't all be awarded.
-fn outcome_of(terms: Terms, all_lots: [Frozen<Lot>], layout: Size) -> Outcome? {
+fn outcome_of(terms: Terms, limits: [Int], all_lots: [Frozen<Lot>], layout: Size) -> Outcome? {
   claim if result is some(outcome) { outcome.is_possible(terms, all_lots) }
   claim beats_layout(result, terms, all_lots, layout)
 
@@ -168,14 +178,14 @@ fn outcome_of(terms: Terms, all_lots: [Frozen<Lot>], layout: Size) -> Outcome? {
   merits = lots.map(lot => lot.merits(terms, farms))
   prove every rivals: List<Size> {
     can_win(terms, lots, rivals)
-      == (rivals.size == lots.size and is_allowed(merits, terms.plot_limit, rivals))
+      == (rivals.size == lots.size and is_allowed(merits, limits, rivals))
   }
 
   prove every rivals: List<Size> {
     if can_win(terms, lots, rivals) { worth(terms, lots, rivals) == total_worth(merits, rivals) }
   }
 
-  winners = try assign(merits, terms.plot_limit)
+  winners = try assign(merits, limits)
   var merit = Merit {}
   for at, winner in winners {
     invariant merit.worth()

@@ -1,5 +1,5 @@
 import random
-import ./model { Sale, plain_decide, random_bids, random_terms }
+import ./model { Sale, add_random_conditions, plain_decide, random_bids, random_terms }
 import ./pricing { Offers }
 import ./samples { offer, sample_terms }
 import ./wind { Plot }
@@ -63,7 +63,8 @@ fn sales_of(terms: Terms, bids: [Bid]) -> List<Sale> {
 test "the awards are the best of all the ways to hand out the plots" (seed: u32) {
   var rng = random.new(seed)
   terms = random_terms(edit rng)
-  bids = random_bids(edit rng, terms.site.plots)
+  var bids = random_bids(edit rng, terms.site.plots)
+  if each(false, true) { add_random_conditions(edit rng, edit bids) }
   expect plain_decide(terms, bids) == some(sales_of(terms, bids))
 }
 
@@ -76,9 +77,14 @@ test "two far-apart maps with their own bidders are awarded as each would be alo
     .map(plot => Plot { ..plot, name: "far {plot.name}", east: plot.east + 100_000 })
   both.site.plots = near.site.plots + far.site.plots
 
-  near_bids = random_bids(edit rng, near.site.plots)
-  far_bids = random_bids(edit rng, far.site.plots)
+  var near_bids = random_bids(edit rng, near.site.plots)
+  var far_bids = random_bids(edit rng, far.site.plots)
     .map(each => Bid { ..each, developer: "far {each.developer}" })
+  if each(false, true) {
+    add_random_conditions(edit rng, edit near_bids)
+    add_random_conditions(edit rng, edit far_bids)
+  }
+
   sales = sales_of(both, far_bids + near_bids)
   expect plain_decide(near, near_bids)
     == some(sales.filter(sale => not sale.plot.starts_with("far")))

@@ -357,6 +357,79 @@ test "a winner's other offers stay secret, whatever made them lose" with scenari
   })
 }
 
+// The README's auction. B loses 18% to A, and C loses 18% to B and 6% to A.
+const readme_terms = `
+  {
+    "title": "Outer Bank", "closes_at": "2027-03-01T10:00:00Z",
+    "step_percent": 5, "reserve": 50, "plot_limit": 3,
+    "site": {
+      "plots": [
+        {"name": "A", "east": 0, "north": 0},
+        {"name": "B", "east": 1000, "north": 0},
+        {"name": "C", "east": 2000, "north": 0}
+      ],
+      "wind_from": {"w": 75, "n": 25},
+      "wake": {"loss_percent": 40, "reach": 2500}
+    }
+  }
+  `
+
+// Returns a bid's JSON. `conditions` has any members beside `offers`.
+fn bid_of(offers: List<Offer>, conditions: Str = "") -> Text {
+  comma = if conditions.is_empty() { "" } else { "," }
+  `{"offers":` + json.encode(offers) + comma + conditions + "}"
+}
+
+// Gale seals each of its bids in turn, and then breeze does. Returns the winners and the revenue.
+fn outcome_of(gale_bids: List<Text>, breeze_bids: List<Text>, terms: Str = readme_terms) -> Text {
+  agency = log_in("agency")
+  auction = announce(agency, terms)
+  for (name, bodies) in [("gale", gale_bids), ("breeze", breeze_bids)] {
+    developer = admit(agency, auction, name)
+    for body in bodies { expect developer.put("{auction}/bid", body).status() == 204 }
+  }
+
+  wait(1h)
+  "{winners(auction)}: {anonymous().get("{auction}/awards").json_at("revenue")}"
+}
+
+test "max_plots can give a developer its second choice, until the bid is replaced" with scenarios {
+  offers: List<Offer> = [offer("A", 200, 0), offer("C", 190, 10)]
+  just_one = bid_of(offers, `"max_plots": 1`)
+  breeze = bid_of([offer("A", 170, 0)])
+  is_replaced = each(false, true)
+  with_server(() => {
+    if is_replaced {
+      expect outcome_of([just_one, bid_of(offers)], [breeze])
+        == "A gale 200.00, C gale 180.00: 380.00"
+    } else {
+      expect outcome_of([just_one], [breeze]) == "A breeze 170.00, C gale 180.00: 350.00"
+    }
+  })
+}
+
+test "max_plots may be above the published limit, which still applies" with scenarios {
+  terms = readme_terms.replace(`"plot_limit": 3`, `"plot_limit": 2`)
+  gale = bid_of([offer("A", 200, 0), offer("B", 190, 0), offer("C", 180, 0)], `"max_plots": 3`)
+  with_server(() => {
+    expect outcome_of([gale], [], terms) == "A gale 200.00, B gale 190.00: 390.00"
+  })
+}
+
+test "a developer reads back just the conditions that its latest bid set" with scenarios {
+  with_server(() => {
+    agency = log_in("agency")
+    auction = announce(agency, readme_terms)
+    gale = admit(agency, auction, "gale")
+    offers: List<Offer> = [offer("A", 200, 0), offer("B", 190, 0)]
+    expect gale.put("{auction}/bid", bid_of(offers, `"max_plots": 16`)).status() == 204
+    expect gale.get("{auction}/bid").int_at("max_plots") == 16
+
+    expect gale.put("{auction}/bid", bid_of(offers)).status() == 204
+    expect not gale.get("{auction}/bid").contains("max_plots")
+  })
+}
+
 fn time_to_closing(auction: Str) -> Duration {
   closes_at =
     time.parse(anonymous().get(auction).text_at("terms.closes_at")) else panic("that's a time")

@@ -28,7 +28,9 @@ fn plain_sales(terms: Terms, bids: [Bid], winners: [Int]) -> List<Sale>? {
   var sales = List<Sale>()
   for at, plot in terms.site.plots {
     bid = bids.get(winners[at]) else continue
-    if winners.count(winner => winner == winners[at]) > terms.plot_limit { return none }
+    won = winners.count(winner => winner == winners[at])
+    if won > terms.plot_limit { return none }
+    if bid.conditions.max_plots is some(most) and won > most { return none }
     offered = try bid.offers.first_where(each => each.plot == plot.name)
 
     var lost = 0
@@ -98,4 +100,11 @@ pub fn random_bids(edit rng: random.Rng, plots: [Plot]) -> List<Bid> {
   }
 
   bids
+}
+
+// Each kind of condition is on about half of the bids.
+pub fn add_random_conditions(edit rng: random.Rng, edit bids: List<Bid>) {
+  for edit bid in bids {
+    if rng.below(2) == 0 { bid.conditions.max_plots = 1 + rng.below(3) }
+  }
 }

@@ -1,5 +1,6 @@
 // What a developer offers for a plot, and what it pays if it wins.
 import json { Json }
+import ./conditions { Conditions }
 import ./terms { Amount, Money, Terms }
 import ./wind { Percent, Percentage, Plot, PlotName, Site, max_plots }
 
@@ -10,7 +11,7 @@ pub type Offers = List<Offer>
   where 1 <= it.size <= max_plots and it.all(a => it.count(b => a.plot == b.plot) == 1),
     "must be 1 to 16 offers, each for a different plot"
 
-pub data Bid { developer: Text, offers: Offers }
+pub data Bid { developer: Text, offers: Offers, conditions: Conditions = Conditions {} }
 
 pub type Steps = Int where 0 <= it <= 10_000
 

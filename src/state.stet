@@ -4,6 +4,7 @@ import server/private_rows { Private }
 import server/saved_state { Tx }
 import server/store
 import ./access
+import ./conditions { Conditions }
 import ./fairness { are_fair, are_right }
 import ./pricing { Award, Offers }
 import ./terms { Terms }
@@ -30,7 +31,12 @@ pub AuctionIndexes is store.Indexes<Text, Auction> {
 pub data Bidder { name: Text }
 
 // `sequence` sorts bids in the order that they were sealed, even if the clock is set back.
-pub data SealedBid { offers: Offers, sealed_at: Moment, sequence: Text }
+pub data SealedBid {
+  offers: Offers,
+  conditions: Conditions = Conditions {},
+  sealed_at: Moment,
+  sequence: Text,
+}
 
 // Bidders and bids are keyed by the auction's id and the member's.
 pub type State {

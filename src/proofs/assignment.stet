@@ -55,7 +55,7 @@ spec fn are_settled(plots: [Merits], winners: [Size], vacancies: [Vacancy?], fir
 // If this bidder has room and can take this plot, `best` gains as much.
 spec fn is_no_better(
   plots: [Merits],
-  limit: Int,
+  limits: [Int],
   winners: [Size],
   vacancies: [Vacancy?],
   plot: Int,
@@ -65,7 +65,7 @@ spec fn is_no_better(
   if can_vacate(vacancies, plot)
       and plot < plots.size
       and can_have(plots[plot], bidder)
-      and winners.count(winner => winner == bidder) < limit {
+      and winners.count(winner => winner == bidder) < limits[bidder] {
     best is some((at, taker))
       and gain_by(plots, vacancies, plot, bidder) <= gain_by(plots, vacancies, at, taker)
   }
@@ -73,7 +73,7 @@ spec fn is_no_better(
 
 spec fn is_best_taker(
   plots: [Merits],
-  limit: Int,
+  limits: [Int],
   winners: [Size],
   vacancies: [Vacancy?],
   plots_tried: Int,
@@ -81,7 +81,7 @@ spec fn is_best_taker(
 ) -> Bool {
   every plot in 0..plots_tried {
     every bidder: Size {
-      is_no_better(plots, limit, winners, vacancies, plot, bidder, best)
+      is_no_better(plots, limits, winners, vacancies, plot, bidder, best)
     }
   }
 }
@@ -99,20 +99,20 @@ proof fn worth_after_push(plots: [Merits], winners: [Size], bidder: Size) {
     == total_worth(plots, winners) + worth_of(plots, winners.size, bidder)
 }
 
-proof fn first_plots_are_allowed(plots: [Merits], limit: Int, winners: [Size], count: Int) {
-  require is_allowed(plots, limit, winners), 0 <= count <= winners.size
-  claim is_allowed(plots, limit, winners[..count])
+proof fn first_plots_are_allowed(plots: [Merits], limits: [Int], winners: [Size], count: Int) {
+  require is_allowed(plots, limits, winners), 0 <= count <= winners.size
+  claim is_allowed(plots, limits, winners[..count])
 }
 
-proof fn more_plots_are_no_easier(plots: [Merits], limit: Int, count: Int) {
+proof fn more_plots_are_no_easier(plots: [Merits], limits: [Int], count: Int) {
   require 0 <= count <= plots.size
-  claim if is_best(plots, limit, count, none) { is_best(plots, limit, plots.size, none) }
+  claim if is_best(plots, limits, count, none) { is_best(plots, limits, plots.size, none) }
 
-  if is_best(plots, limit, count, none) {
+  if is_best(plots, limits, count, none) {
     prove every rivals: List<Size> {
-      not (rivals.size == plots.size and is_allowed(plots, limit, rivals))
+      not (rivals.size == plots.size and is_allowed(plots, limits, rivals))
     } by {
-      first_plots_are_allowed(plots, limit, rivals, count)
+      first_plots_are_allowed(plots, limits, rivals, count)
     }
   }
 }
@@ -149,17 +149,17 @@ spec fn plot_given_up(winners: [Size], rivals: [Size], bidder: Size) -> Int {
 // What `add_plot` knows once it has found the vacancies and their best taker.
 spec fn is_searched(
   plots: [Merits],
-  limit: Int,
+  limits: [Int],
   winners: List<Size>,
   vacancies: [Vacancy?],
   best: (Size, Size)?,
 ) -> Bool {
-  is_allowed(plots, limit, winners)
-    and is_best(plots, limit, winners.size, winners)
+  is_allowed(plots, limits, winners)
+    and is_best(plots, limits, winners.size, winners)
     and are_possible(plots, winners, vacancies)
     and are_attainable(plots, winners, vacancies)
     and are_settled(plots, winners, vacancies, 0)
-    and is_best_taker(plots, limit, winners, vacancies, vacancies.size, best)
+    and is_best_taker(plots, limits, winners, vacancies, vacancies.size, best)
 }
 
 // Take any rival winners of the old plots, and let a bidder who has room among them take a vacated
@@ -170,7 +170,7 @@ spec fn is_searched(
 // displaces. Each such step brings the rivals closer to `winners`.
 proof fn rivals_gain_no_more(
   plots: [Merits],
-  limit: Int,
+  limits: [Int],
   winners: List<Size>,
   vacancies: [Vacancy?],
   best: (Size, Size)?,
@@ -178,18 +178,18 @@ proof fn rivals_gain_no_more(
   plot: Int,
   bidder: Size,
 ) {
-  require is_searched(plots, limit, winners, vacancies, best)
-  require rivals.size == winners.size, is_allowed(plots, limit, rivals)
+  require is_searched(plots, limits, winners, vacancies, best)
+  require rivals.size == winners.size, is_allowed(plots, limits, rivals)
   require can_vacate(vacancies, plot), can_have(plots[plot], bidder)
-  require rivals.count(winner => winner == bidder) < limit
+  require rivals.count(winner => winner == bidder) < limits[bidder]
   decreases differences(winners, rivals)
   claim best is some((at, taker))
     and total_worth(plots, rivals) + gain_by(plots, vacancies, plot, bidder)
       <= total_worth(plots, winners) + gain_by(plots, vacancies, at, taker)
 
-  if winners.count(winner => winner == bidder) < limit {
+  if winners.count(winner => winner == bidder) < limits[bidder] {
     // This is where the induction ends.
-    prove is_no_better(plots, limit, winners, vacancies, plot, bidder, best)
+    prove is_no_better(plots, limits, winners, vacancies, plot, bidder, best)
       and total_worth(plots, rivals) <= total_worth(plots, winners)
   } else {
     from = plot_given_up(winners, rivals, bidder)
@@ -198,7 +198,7 @@ proof fn rivals_gain_no_more(
     agreeing_removes_a_difference(winners, rivals, from)
     rivals_gain_no_more(
       plots,
-      limit,
+      limits,
       winners,
       vacancies,
       best,
@@ -211,14 +211,14 @@ proof fn rivals_gain_no_more(
 
 proof fn best_taker_is_enough(
   plots: [Merits],
-  limit: Int,
+  limits: [Int],
   winners: List<Size>,
   vacancies: [Vacancy?],
   best: (Size, Size)?,
 ) {
-  require is_searched(plots, limit, winners, vacancies, best)
+  require is_searched(plots, limits, winners, vacancies, best)
   claim every rivals: List<Size> {
-    if rivals.size == winners.size + 1 and is_allowed(plots, limit, rivals) {
+    if rivals.size == winners.size + 1 and is_allowed(plots, limits, rivals) {
       best is some((at, taker))
         and total_worth(plots, rivals)
           <= total_worth(plots, winners) + gain_by(plots, vacancies, at, taker)
@@ -227,7 +227,7 @@ proof fn best_taker_is_enough(
     new_plot = winners.size
     (others, bidder) = (rivals[..new_plot], rivals[new_plot])
     prove rivals == others + [bidder]
-    first_plots_are_allowed(plots, limit, rivals, new_plot)
-    rivals_gain_no_more(plots, limit, winners, vacancies, best, others, new_plot, bidder)
+    first_plots_are_allowed(plots, limits, rivals, new_plot)
+    rivals_gain_no_more(plots, limits, winners, vacancies, best, others, new_plot, bidder)
   }
 }
