@@ -42,7 +42,7 @@ pub fn are_fair(terms: Terms, bids: [Bid], awards: [Award]) -> Bool {
 
   farms = awards.map(award => award.plot)
   are_in_map_order(farms, terms.site.plots)
-    and bids.all(bid => keeps_conditions(bid, awards))
+    and bids.all(bid => keeps_conditions(terms, bid, awards))
     and awards.all(award => {
       was_offered(award, bids)
         and has_exact_price(award, terms, farms)
@@ -51,9 +51,22 @@ pub fn are_fair(terms: Terms, bids: [Bid], awards: [Award]) -> Bool {
     })
 }
 
-pub fn keeps_conditions(bid: Bid, awards: [Award]) -> Bool {
+pub fn keeps_conditions(terms: Terms, bid: Bid, awards: [Award]) -> Bool {
+  keeps_max_plots(bid, awards) and keeps_max_lost(terms, bid, awards)
+}
+
+pub fn keeps_max_plots(bid: Bid, awards: [Award]) -> Bool {
   most = bid.conditions.max_plots else return true
   awards.count(award => award.developer == bid.developer) <= most
+}
+
+pub fn keeps_max_lost(terms: Terms, bid: Bid, awards: [Award]) -> Bool {
+  farms = awards.map(award => award.plot)
+  awards.all(award => bid.offers.all(offer => {
+    if award.developer != bid.developer or award.plot.name != offer.plot { return true }
+    most = offer.max_lost_percent else return true
+    terms.site.total_loss(award.plot, farms) <= most
+  }))
 }
 
 pub fn are_in_map_order(farms: [Plot], plots: [Plot]) -> Bool {
@@ -62,7 +75,10 @@ pub fn are_in_map_order(farms: [Plot], plots: [Plot]) -> Bool {
 
 pub fn was_offered(award: Award, bids: [Bid]) -> Bool {
   award.offer.plot == award.plot.name
-    and bids.any(bid => bid.developer == award.developer and bid.offers.has(award.offer))
+    and bids.any(
+      bid => bid.developer == award.developer
+        and bid.offers.any(offer => offer.quote() == award.offer)
+    )
 }
 
 fn has_exact_price(award: Award, terms: Terms, farms: [Plot]) -> Bool {

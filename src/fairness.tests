@@ -23,8 +23,8 @@ fn stay_fair(change: fn(edit Award)) -> Bool {
 test "a winner pays its own offer for that plot" {
   expect stay_fair(_ => {})
   expect not stay_fair(award => award.developer = "bo")
-  expect not stay_fair(award => award.offer = offer("middle", 88, 0))
-  expect not stay_fair(award => (award.offer, award.price) = (ann.offers[0], 98))
+  expect not stay_fair(award => award.offer = offer("middle", 88, 0).quote())
+  expect not stay_fair(award => (award.offer, award.price) = (ann.offers[0].quote(), 98))
 }
 
 test "a discount is exact, and only for farms that are awarded" {
@@ -48,6 +48,17 @@ test "a developer can't have more plots than its bid allows" {
   expect are_fair(sample_terms(), [just_one], awards_of([1]))
   expect not are_fair(sample_terms(), [just_one], awards_of([0, 1]))
   expect are_fair(sample_terms(), [ann, Bid { ..just_one, developer: "bo" }], awards_of([0, 1]))
+}
+
+test "an offer can't win a plot that loses more wind than it allows" {
+  var picky = copy ann
+  picky.offers[1].max_lost_percent = 12
+  expect are_fair(sample_terms(), [picky], awards_of([0, 1]))
+
+  picky.offers[1].max_lost_percent = 11.99
+  expect not are_fair(sample_terms(), [picky], awards_of([0, 1]))
+  expect are_fair(sample_terms(), [picky], awards_of([1, 2]))
+  expect are_fair(sample_terms(), [ann, Bid { ..picky, developer: "bo" }], awards_of([0, 1]))
 }
 
 test "only plots on the map are awarded, in order and once each" {

@@ -38,7 +38,7 @@ pub fn decide(terms: Terms, bids: [Bid]) -> List<Award> {
   }
 
   // No developer is awarded plots that break a condition of its bid.
-  claim every bid in bids { keeps_conditions(bid, result) }
+  claim every bid in bids { keeps_conditions(terms, bid, result) }
 
   // Only plots on the map are awarded, and none of them twice.
   claim every award in result { terms.site.plots.has(award.plot) }
@@ -101,13 +101,15 @@ spec fn Lot.has_offers_from(self, bids: [Bid]) -> Bool {
   }
 }
 
-// Returns the merit of each bidder's offer among these farms, or none if it's below the reserve.
+// Returns the merit of each bidder's offer among these farms, or none if it's below the reserve or
+// would lose too much wind.
 fn Lot.merits(self, terms: Terms, farms: [Plot]) -> Merits {
   claim result.size == @offers.size
   claim every bidder, found in @offers {
     can_have(result, bidder)
       == (found is some(offer)
-        and offer.price_after(steps_lost(terms, @plot, farms)) >= terms.reserve)
+        and offer.price_after(steps_lost(terms, @plot, farms)) >= terms.reserve
+        and offer.can_bear(terms.site.total_loss(@plot, farms)))
   }
 
   claim every bidder, found in result {
@@ -123,10 +125,12 @@ fn Lot.merits(self, terms: Terms, farms: [Plot]) -> Merits {
     place_value *= max_bidders + 1
   }
 
+  lost = terms.site.total_loss(@plot, farms)
   steps = steps_lost(terms, @plot, farms)
   List.filled_by(@offers.size, bidder => {
-    revenue = (try @offers[bidder]).price_after(steps)
-    if revenue < terms.reserve { return none }
+    offer = try @offers[bidder]
+    revenue = offer.price_after(steps)
+    if revenue < terms.reserve or not offer.can_bear(lost) { return none }
     Merit { revenue, precedence: place_value * (max_bidders - bidder) }
   })
 }

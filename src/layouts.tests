@@ -2,7 +2,7 @@ import random
 import ./model { Sale, add_random_conditions, plain_decide, random_bids, random_terms }
 import ./pricing { Offers }
 import ./samples { offer, sample_terms }
-import ./wind { Plot }
+import ./wind { Plot, Wake }
 
 fn bid(developer: Str, offers: Offers) -> Bid { Bid { developer, offers } }
 
@@ -53,6 +53,16 @@ test "a tie gives the first plot to the earlier bid" {
 test "a farm beats an empty plot that raises the same" {
   expect outcome([bid("ann", [offer("east", 0, 0)])], Terms { ..sample_terms(), reserve: 0 })
     == "east ann 0.00"
+}
+
+test "max_lost_percent is compared with the lost wind after it's capped at 100%" {
+  var terms = Terms { ..sample_terms(), plot_limit: 3 }
+  terms.site.wake = Wake { loss_percent: 100, reach: 10_000 }  // East would lose 80% and 90%.
+  upwind = bid("ann", [offer("west", 100, 0), offer("middle", 90, 0)])
+  expect outcome([upwind, bid("bo", [offer("east", 200, 0, max_lost_percent: 100)])], terms)
+    == "west ann 100.00, middle ann 90.00, east bo 200.00"
+  expect outcome([upwind, bid("bo", [offer("east", 200, 0, max_lost_percent: 99.99)])], terms)
+    == "west ann 100.00, east bo 200.00"
 }
 
 fn sales_of(terms: Terms, bids: [Bid]) -> List<Sale> {

@@ -10,6 +10,7 @@ import server/two_worlds
 import ./pricing { Offer }
 import ./samples { offer }
 import ./terms { Amount }
+import ./wind { Percentage }
 
 fn with_server(scene: fn()) {
   scenarios.run(main, settings: ["AGENCY_NAME=agency", "AGENCY_PASSWORD=agency password"], scene)
@@ -413,6 +414,64 @@ test "max_plots may be above the published limit, which still applies" with scen
   gale = bid_of([offer("A", 200, 0), offer("B", 190, 0), offer("C", 180, 0)], `"max_plots": 3`)
   with_server(() => {
     expect outcome_of([gale], [], terms) == "A gale 200.00, B gale 190.00: 390.00"
+  })
+}
+
+test "a plot stays empty to keep a neighbor within its max_lost_percent" with scenarios {
+  (most, expected) = each(
+    (Percentage(6), "A breeze 100.00, C gale 290.00: 390.00"),
+    (Percentage(5.99), "C gale 300.00: 300.00"),
+    (Percentage(24), "A breeze 100.00, B breeze 120.00, C gale 260.00: 480.00"),
+  )
+  gale = bid_of([offer("C", 300, 10, max_lost_percent: most)])
+  breeze = bid_of([offer("A", 100, 0), offer("B", 120, 0)])
+  with_server(() => { expect outcome_of([gale], [breeze]) == expected })
+}
+
+test "max_lost_percent counts the developer's own farms" with scenarios {
+  gale = bid_of([offer("A", 100, 0), offer("B", 120, 0, max_lost_percent: 17.99)])
+  with_server(() => { expect outcome_of([gale], []) == "B gale 120.00: 120.00" })
+}
+
+test "a winner's max_lost_percent is shown to nobody else" with scenarios {
+  two_worlds.run(with_server, worlds => {
+    agency = log_in("agency")
+    auction = announce(agency, readme_terms)
+    (gale, breeze) = (admit(agency, auction, "gale"), admit(agency, auction, "breeze"))
+    _ = worlds.secretly_either(
+      owner: gale,
+      outsiders: [breeze, agency, anonymous()],
+      () => bid(gale, auction, [offer("C", 300, 10, max_lost_percent: 7.77)]),
+      () => bid(gale, auction, [offer("C", 300, 10, max_lost_percent: 6)]),
+    )
+    _ = bid(breeze, auction, [offer("C", 300, 10, max_lost_percent: 7.77)])
+    _ = breeze.delete("{auction}/bid")
+    _ = bid(breeze, auction, [offer("A", 100, 0), offer("B", 120, 0)])
+
+    wait(1h)
+    expect winners(auction) == "A breeze 100.00, C gale 290.00"
+  })
+}
+
+test "only its developer reads a max_lost_percent, before and after closing" with scenarios {
+  with_server(() => {
+    agency = log_in("agency")
+    auction = announce(agency, readme_terms)
+    (gale, breeze) = (admit(agency, auction, "gale"), admit(agency, auction, "breeze"))
+    _ = bid(gale, auction, [offer("C", 300, 10, max_lost_percent: 7.77)])
+    _ = bid(breeze, auction, [offer("A", 100, 0), offer("B", 120, 0)])
+    for status in ["open", "awarded"] {
+      expect anonymous().get(auction).text_at("status") == status
+      expect gale.get("{auction}/bid").json_at("offers.0.max_lost_percent") == "7.77"
+      for outsider in [breeze, agency, anonymous()] {
+        expect not outsider.get("/auctions").contains("7.77")
+        for route in ["", "/bid", "/bidders", "/awards"] {
+          expect not outsider.get("{auction}{route}").contains("7.77")
+        }
+      }
+
+      wait(1h)
+    }
   })
 }
 

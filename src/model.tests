@@ -38,6 +38,7 @@ fn plain_sales(terms: Terms, bids: [Bid], winners: [Int]) -> List<Sale>? {
       if winners[other] < bids.size { lost += plain_loss(terms.site, plot, farm) }
     }
 
+    if offered.max_lost_percent is some(most) and min(lost, 10_000) > most.units { return none }
     steps = min(lost, 10_000) / terms.step_percent.units
     price = offered.price - offered.discount_per_step * steps
     if price < terms.reserve { return none }
@@ -106,5 +107,11 @@ pub fn random_bids(edit rng: random.Rng, plots: [Plot]) -> List<Bid> {
 pub fn add_random_conditions(edit rng: random.Rng, edit bids: List<Bid>) {
   for edit bid in bids {
     if rng.below(2) == 0 { bid.conditions.max_plots = 1 + rng.below(3) }
+    if rng.below(2) == 0 {
+      for edit offered in bid.offers {
+        most = [0, rng.below(200), rng.below(2_000), 10_000][rng.below(4)]
+        offered.max_lost_percent = Percentage.units(most)
+      }
+    }
   }
 }

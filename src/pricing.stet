@@ -4,8 +4,23 @@ import ./conditions { Conditions }
 import ./terms { Amount, Money, Terms }
 import ./wind { Percent, Percentage, Plot, PlotName, Site, max_plots }
 
-pub data Offer { plot: PlotName, price: Money, discount_per_step: Money }
-pub Offer is Json
+pub data Offer {
+  plot: PlotName,
+  price: Money,
+  discount_per_step: Money,
+  max_lost_percent: Percent? = none,  // It can't win if its plot loses more wind than this.
+}
+
+pub Offer is Json { null_is_none = false }
+
+// The part of an offer that's published if it wins. It has no room for a condition.
+pub data Quote { plot: PlotName, price: Money, discount_per_step: Money }
+
+pub fn Offer.quote(self) -> Quote {
+  Quote { plot: @plot, price: @price, discount_per_step: @discount_per_step }
+}
+
+pub fn Offer.can_bear(self, lost: Percent) -> Bool { lost <= (@max_lost_percent else 100) }
 
 pub type Offers = List<Offer>
   where 1 <= it.size <= max_plots and it.all(a => it.count(b => a.plot == b.plot) == 1),
@@ -53,7 +68,7 @@ fn upwind_farms(site: Site, plot: Plot, farms: [Plot]) -> List<UpwindFarm> {
 pub data Award {
   plot: Plot,
   developer: Text,
-  offer: Offer,
+  offer: Quote,
   upwind: List<UpwindFarm>,
   lost_percent: Percent,
   steps: Steps,
@@ -70,7 +85,7 @@ pub spec fn Award.is_explained_by(self, terms: Terms, farms: [Plot]) -> Bool {
 
 // Works out what `offer` comes to when `farms` are the plots that are awarded.
 pub fn Award.new(terms: Terms, farms: [Plot], plot: Plot, developer: Str, offer: Offer) -> Award {
-  claim result.plot == plot and result.developer == developer and result.offer == offer
+  claim result.plot == plot and result.developer == developer and result.offer == offer.quote()
   claim result.steps == steps_lost(terms, plot, farms)
   claim result.price == offer.price - offer.discount_per_step * result.steps
   claim result.is_explained_by(terms, farms)
@@ -78,7 +93,15 @@ pub fn Award.new(terms: Terms, farms: [Plot], plot: Plot, developer: Str, offer:
   upwind = upwind_farms(terms.site, plot, farms)
   lost_percent = terms.site.total_loss(plot, farms)
   steps = steps_lost(terms, plot, farms)
-  Award { plot, developer, offer, upwind, lost_percent, steps, price: offer.price_after(steps) }
+  Award {
+    plot,
+    developer,
+    offer: offer.quote(),
+    upwind,
+    lost_percent,
+    steps,
+    price: offer.price_after(steps),
+  }
 }
 
 pub fn Award.discount(self) -> Amount { @offer.discount_per_step * @steps }

@@ -1,7 +1,7 @@
 // Sample data that the tests share.
 import ./pricing { Offer }
 import ./terms { Money, Terms }
-import ./wind { Plot, PlotName, Rose, Site, Wake }
+import ./wind { Percent, Plot, PlotName, Rose, Site, Wake }
 
 // In this west wind, a farm takes 12% from the next plot, and 4% from the one after.
 pub fn row_of_three() -> Site {
@@ -27,6 +27,11 @@ pub fn sample_terms() -> Terms {
   }
 }
 
-pub fn offer(plot: PlotName, price: Money, discount_per_step: Money) -> Offer {
-  Offer { plot, price, discount_per_step }
+pub fn offer(
+  plot: PlotName,
+  price: Money,
+  discount_per_step: Money,
+  max_lost_percent: Percent? = none,
+) -> Offer {
+  Offer { plot, price, discount_per_step, max_lost_percent }
 }

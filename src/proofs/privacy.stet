@@ -38,7 +38,8 @@ proof fn one_offer_for_a_plot(sealed: [Bid], award: Award, other: Award) {
   claim award.offer == other.offer
 
   if sealed.first_where(bid => bid.developer == award.developer) is some(bid) {
-    prove bid.offers.has(award.offer) and bid.offers.has(other.offer)
+    prove bid.offers.any(offer => offer.quote() == award.offer)
+      and bid.offers.any(offer => offer.quote() == other.offer)
   }
 }
 

@@ -69,7 +69,8 @@ proof fn fair_awards_can_win(terms: Terms, bids: [Bid], lots: [Frozen<Lot>], awa
     award.plot == lots[at].plot
       and winners[at] < bids.size
       and bids[winners[at]].developer == award.developer
-      and lots[at].offers[winners[at]] == award.offer
+      and lots[at].offers[winners[at]] is some(offer)
+      and offer.quote() == award.offer
   }
 }
 
