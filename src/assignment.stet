@@ -1,8 +1,9 @@
 // Finds the best winners for one layout, in which every plot has to be awarded.
 //
-// Giving each plot to its highest bidder isn't enough, since a bidder at its limit has to give up
-// one plot to take another. So this adds plots one at a time, each by the best chain of such moves.
-// That's the method of successive shortest paths, which keeps the assignment optimal at each step.
+// Giving each plot to its highest bidder isn't enough, since a bidder has to give up one plot to
+// take another if it's at its limit, or if the two are in one of its groups. So this adds plots one
+// at a time, each by the best chain of such moves. That's the method of successive shortest paths,
+// which keeps the assignment optimal at each step.
 part proofs/assignment
 
 import ./terms { Amount }
@@ -22,34 +23,50 @@ fn Merit.minus(self, other: Merit) -> Merit {
   Merit { revenue: @revenue - other.revenue, precedence: @precedence - other.precedence }
 }
 
-// The merit of giving one plot to each bidder, or none for a bidder who can't have it.
-pub type Merits = List<Merit?>
+// A bidder who can have a plot. It wins at most one of the plots where it has the same `group`.
+pub data Candidate { merit: Merit, group: Int }
 
-pub spec fn can_have(merits: [Merit?], bidder: Int) -> Bool {
-  0 <= bidder < merits.size and merits[bidder] is not none
+// One plot's candidate from each bidder, or none for a bidder who can't have it.
+pub type Candidates = List<Candidate?>
+
+pub spec fn can_have(candidates: [Candidate?], bidder: Int) -> Bool {
+  0 <= bidder < candidates.size and candidates[bidder] is not none
 }
 
-// `winners` has the bidder for each of the first plots.
-pub spec fn is_allowed(plots: [Merits], limits: [Int], winners: [Size]) -> Bool {
-  winners.size <= plots.size
-    and (every plot, winner in winners { can_have(plots[plot], winner) })
-    and (every bidder in winners { winners.count(winner => winner == bidder) <= limits[bidder] })
-}
-
-pub spec fn worth_of(plots: [Merits], plot: Int, bidder: Int) -> Int {
-  if plots.get(plot) is some(merits) and merits.get(bidder) is some(some(merit)) {
-    merit.worth()
+pub spec fn group_of(plots: [Candidates], plot: Int, bidder: Int) -> Int {
+  if plots.get(plot) is some(candidates) and candidates.get(bidder) is some(some(candidate)) {
+    candidate.group
   } else {
     0
   }
 }
 
-pub spec fn total_worth(plots: [Merits], winners: [Size]) -> Int {
+// `winners` has the bidder for each of the first plots.
+pub spec fn is_allowed(plots: [Candidates], limits: [Int], winners: [Size]) -> Bool {
+  winners.size <= plots.size
+    and (every plot, winner in winners { can_have(plots[plot], winner) })
+    and (every bidder in winners { winners.count(winner => winner == bidder) <= limits[bidder] })
+    and every plot, winner in winners {
+      every other in 0..plot {
+        winners[other] != winner or group_of(plots, other, winner) != group_of(plots, plot, winner)
+      }
+    }
+}
+
+pub spec fn worth_of(plots: [Candidates], plot: Int, bidder: Int) -> Int {
+  if plots.get(plot) is some(candidates) and candidates.get(bidder) is some(some(candidate)) {
+    candidate.merit.worth()
+  } else {
+    0
+  }
+}
+
+pub spec fn total_worth(plots: [Candidates], winners: [Size]) -> Int {
   range_list(0, winners.size).sum(plot => worth_of(plots, plot, winners[plot]))
 }
 
 // If the first `count` plots can be awarded at all, `found` has winners, and no others are better.
-pub spec fn is_best(plots: [Merits], limits: [Int], count: Int, found: List<Size>?) -> Bool {
+pub spec fn is_best(plots: [Candidates], limits: [Int], count: Int, found: List<Size>?) -> Bool {
   every rivals: List<Size> {
     if rivals.size == count and is_allowed(plots, limits, rivals) {
       found is some(winners) and total_worth(plots, rivals) <= total_worth(plots, winners)
@@ -59,7 +76,7 @@ pub spec fn is_best(plots: [Merits], limits: [Int], count: Int, found: List<Size
 
 // Returns the winner of each plot, with the greatest total merit. Returns none if the plots can't
 // all be awarded. `limits` has the most plots that each bidder may win.
-pub fn assign(plots: [Merits], limits: [Int]) -> List<Size>? {
+pub fn assign(plots: [Candidates], limits: [Int]) -> List<Size>? {
   claim if result is some(winners) {
     winners.size == plots.size and is_allowed(plots, limits, winners)
   }
@@ -76,7 +93,7 @@ pub fn assign(plots: [Merits], limits: [Int]) -> List<Size>? {
 }
 
 // Given the best winners of the first plots, returns those of one plot more.
-fn add_plot(plots: [Merits], limits: [Int], take winners: List<Size>) -> List<Size>? {
+fn add_plot(plots: [Candidates], limits: [Int], take winners: List<Size>) -> List<Size>? {
   require winners.size < plots.size
   proved require is_allowed(plots, limits, winners)
     and is_best(plots, limits, winners.size, winners)
@@ -86,27 +103,22 @@ fn add_plot(plots: [Merits], limits: [Int], take winners: List<Size>) -> List<Si
 
   claim is_best(plots, limits, old winners.size + 1, result)
 
-  var vacancies = best_vacancies(plots, winners)
+  vacancies = best_vacancies(plots, winners)
   taker = best_taker(plots, limits, winners, vacancies)
   proof best_taker_is_enough(plots, limits, winners, vacancies, taker)
   var (plot, bidder) = try taker
-  spec chains = vacancies
   spec first_winners = winners
-  spec most = total_worth(plots, winners) + gain_by(plots, chains, plot, bidder)
+  spec most = total_worth(plots, winners) + gain_by(plots, vacancies, plot, bidder)
 
   // Each bidder displaces the next, until one takes the new plot.
   while plot < winners.size {
     invariant is_allowed(plots, limits, winners) and are_possible(plots, winners, vacancies)
     invariant plot <= winners.size and can_have(plots[plot], bidder)
     invariant winners.count(winner => winner == bidder) < limits[bidder]
-    invariant winners.size == first_winners.size and chains[plot] is not none
-    invariant every at in 0..winners.size {
-      vacancies[at] is none or (vacancies[at] == chains[at] and winners[at] == first_winners[at])
-    }
+    invariant winners.size == first_winners.size and vacancies[plot] is not none
+    invariant total_worth(plots, winners) + gain_by(plots, vacancies, plot, bidder) >= most
 
-    invariant total_worth(plots, winners) + gain_by(plots, chains, plot, bidder) >= most
-
-    vacancy = vacancies[plot].take() else panic("a chain of moves ends at the new plot")
+    vacancy = vacancies[plot] else panic("a chain of moves ends at the new plot")
     proof worth_after_move(plots, winners, plot, bidder)
     bidder = replace(edit winners[plot], bidder)
     plot = vacancy.winner_moves_to
@@ -119,9 +131,30 @@ fn add_plot(plots: [Merits], limits: [Int], take winners: List<Size>) -> List<Si
 
 // The best way to leave one plot vacant, with all the others awarded. Its winner moves to the plot
 // `winner_moves_to`, whose own winner moves on in turn, until someone moves to the new plot.
-data Vacancy { gain: Merit, winner_moves_to: Size }
+data Vacancy { chain: Chain, winner_moves_to: Size }
 
-spec fn are_possible(plots: [Merits], winners: [Size], vacancies: [Vacancy?]) -> Bool {
+data Chain { gain: Merit = Merit {}, moves: Int = 0 }
+
+// Each move is checked by itself, so a chain mustn't move one bidder into the same group twice. One
+// that did would have a shortcut that gains as much, which is why fewer moves are better.
+fn Chain.beats(self, other: Chain) -> Bool {
+  @gain > other.gain or (@gain == other.gain and @moves < other.moves)
+}
+
+// Returns whether this bidder has no plot in this group, apart from any that it's giving up.
+fn is_group_free(
+  plots: [Candidates],
+  winners: [Size],
+  bidder: Size,
+  group: Int,
+  given_up: Size?,
+) -> Bool {
+  every plot, winner in winners {
+    winner != bidder or given_up == plot or plots[plot][winner]?.group != group
+  }
+}
+
+spec fn are_possible(plots: [Candidates], winners: [Size], vacancies: [Vacancy?]) -> Bool {
   winners.size < plots.size
     and vacancies.size == winners.size + 1
     and every plot, winner in winners {
@@ -134,7 +167,7 @@ spec fn are_possible(plots: [Merits], winners: [Size], vacancies: [Vacancy?]) ->
 // Returns a vacancy for each awarded plot that can be vacated, and last for the new plot, which is
 // vacant already. This is Bellman-Ford. It ends because `winners` is optimal, so that no cycle of
 // moves gains anything.
-fn best_vacancies(plots: [Merits], winners: [Size]) -> List<Vacancy?> {
+fn best_vacancies(plots: [Candidates], winners: [Size]) -> List<Vacancy?> {
   require winners.size < plots.size
   claim are_possible(plots, winners, result)
   claim are_attainable(plots, winners, result)
@@ -142,7 +175,7 @@ fn best_vacancies(plots: [Merits], winners: [Size]) -> List<Vacancy?> {
 
   new_plot = winners.size
   var vacancies = List<Vacancy?>.filled(new_plot, none), has_improved = true
-  vacancies.push(Vacancy { gain: Merit {}, winner_moves_to: new_plot })
+  vacancies.push(Vacancy { chain: Chain {}, winner_moves_to: new_plot })
   while has_improved {
     invariant are_possible(plots, winners, vacancies) and are_attainable(plots, winners, vacancies)
 
@@ -150,18 +183,20 @@ fn best_vacancies(plots: [Merits], winners: [Size]) -> List<Vacancy?> {
     for to in reverse 0..new_plot + 1 {
       invariant has_improved or are_settled(plots, winners, vacancies, to)
 
-      gain_so_far = vacancies[to]?.gain else continue
+      so_far = vacancies[to]?.chain else continue
       for from, winner in winners {
-        invariant vacancies[to] is not none and gain_so_far.worth() == gain_at(vacancies, to)
+        invariant vacancies[to] is not none and so_far.gain.worth() == gain_at(vacancies, to)
         invariant has_improved or are_settled(plots, winners, vacancies, to + 1)
         invariant has_improved
           or every tried in 0..from { gains_nothing(plots, winners, vacancies, tried, to) }
 
         taken = plots[to][winner] else continue
         given_up = plots[from][winner] else panic("a winner can have its own plot")
-        gain = gain_so_far.plus(taken).minus(given_up)
-        if vacancies[from] is some(known) and known.gain >= gain { continue }
-        vacancies[from] = Vacancy { gain, winner_moves_to: to }
+        gain = so_far.gain.plus(taken.merit).minus(given_up.merit)
+        chain = Chain { gain, moves: so_far.moves + 1 }
+        if vacancies[from] is some(known) and not chain.beats(known.chain) { continue }
+        if not is_group_free(plots, winners, winner, taken.group, given_up: from) { continue }
+        vacancies[from] = Vacancy { chain, winner_moves_to: to }
         has_improved = true
       }
     }
@@ -170,9 +205,9 @@ fn best_vacancies(plots: [Merits], winners: [Size]) -> List<Vacancy?> {
   vacancies
 }
 
-// Returns the plot to vacate, and the bidder under its limit to take it, that gain the most.
+// Returns the plot to vacate, and the bidder with room to take it, that gain the most.
 fn best_taker(
-  plots: [Merits],
+  plots: [Candidates],
   limits: [Int],
   winners: [Size],
   vacancies: [Vacancy?],
@@ -186,24 +221,26 @@ fn best_taker(
 
   claim is_best_taker(plots, limits, winners, vacancies, vacancies.size, result)
 
-  var best: (Size, Size)? = none, best_gain = Merit {}
+  var best: (Size, Size)? = none, best_chain = Chain {}
   for plot, vacancy in vacancies {
     invariant if best is some((at, taker)) {
-      best_gain.worth() == gain_by(plots, vacancies, at, taker)
+      best_chain.gain.worth() == gain_by(plots, vacancies, at, taker)
     }
 
-    gain_so_far = vacancy?.gain else continue
-    for bidder, merit in plots[plot] {
+    so_far = vacancy?.chain else continue
+    for bidder, found in plots[plot] {
       invariant is_best_taker(plots, limits, winners, vacancies, plot, best)
       invariant every tried in 0..bidder {
         is_no_better(plots, limits, winners, vacancies, plot, tried, best)
       }
 
-      gain = gain_so_far.plus(merit else continue)
-      is_better = best is none or gain > best_gain
-      if is_better and winners.count(winner => winner == bidder) < limits[bidder] {
+      candidate = found else continue
+      chain = Chain { ..so_far, gain: so_far.gain.plus(candidate.merit) }
+      if best is not none and not chain.beats(best_chain) { continue }
+      if winners.count(winner => winner == bidder) < limits[bidder]
+          and is_group_free(plots, winners, bidder, candidate.group, given_up: none) {
         best = (plot, bidder)
-        best_gain = gain
+        best_chain = chain
       }
     }
   }

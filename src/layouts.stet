@@ -2,7 +2,7 @@
 // fixes each plot's lost wind, and so every price, which leaves only the winners to choose.
 part proofs/layouts, proofs/rivals
 
-import ./assignment { Merit, Merits, assign, can_have, is_allowed, total_worth }
+import ./assignment { Candidate, Candidates, Merit, assign, can_have, is_allowed, total_worth }
 import ./fairness {
   are_as_good, are_best, are_fair, are_in_map_order, are_right, keeps_conditions, rank_at,
   revenue_of, was_offered,
@@ -101,9 +101,9 @@ spec fn Lot.has_offers_from(self, bids: [Bid]) -> Bool {
   }
 }
 
-// Returns the merit of each bidder's offer among these farms, or none if it's below the reserve or
-// would lose too much wind.
-fn Lot.merits(self, terms: Terms, farms: [Plot]) -> Merits {
+// Returns each bidder's offer as a candidate among these farms, or none if it's below the reserve
+// or would lose too much wind.
+fn Lot.candidates(self, terms: Terms, farms: [Plot]) -> Candidates {
   claim result.size == @offers.size
   claim every bidder, found in @offers {
     can_have(result, bidder)
@@ -113,7 +113,7 @@ fn Lot.merits(self, terms: Terms, farms: [Plot]) -> Merits {
   }
 
   claim every bidder, found in result {
-    if found is some(merit) { merit.worth() == @worth_to(terms, farms, bidder) }
+    if found is some(candidate) { candidate.merit.worth() == @worth_to(terms, farms, bidder) }
   }
 
   // An outcome's total precedence has a digit for each plot, with the first plot's leading. That
@@ -131,7 +131,8 @@ fn Lot.merits(self, terms: Terms, farms: [Plot]) -> Merits {
     offer = try @offers[bidder]
     revenue = offer.price_after(steps)
     if revenue < terms.reserve or not offer.can_bear(lost) { return none }
-    Merit { revenue, precedence: place_value * (max_bidders - bidder) }
+    merit = Merit { revenue, precedence: place_value * (max_bidders - bidder) }
+    Candidate { merit, group: @position }
   })
 }
 
@@ -179,23 +180,26 @@ fn outcome_of(terms: Terms, limits: [Int], all_lots: [Frozen<Lot>], layout: Size
 
   lots = lots_in(layout, all_lots)
   farms = lots.map(lot => lot.plot)
-  merits = lots.map(lot => lot.merits(terms, farms))
+  candidates = lots.map(lot => lot.candidates(terms, farms))
   prove every rivals: List<Size> {
     can_win(terms, lots, rivals)
-      == (rivals.size == lots.size and is_allowed(merits, limits, rivals))
+      == (rivals.size == lots.size and is_allowed(candidates, limits, rivals))
   }
 
   prove every rivals: List<Size> {
-    if can_win(terms, lots, rivals) { worth(terms, lots, rivals) == total_worth(merits, rivals) }
+    if can_win(terms, lots, rivals) {
+      worth(terms, lots, rivals) == total_worth(candidates, rivals)
+    }
   }
 
-  winners = try assign(merits, limits)
+  winners = try assign(candidates, limits)
   var merit = Merit {}
   for at, winner in winners {
     invariant merit.worth()
-      == range_list(0, at).sum(plot => assignment.worth_of(merits, plot, winners[plot]))
+      == range_list(0, at).sum(plot => assignment.worth_of(candidates, plot, winners[plot]))
 
-    merit = merit.plus(merits[at][winner] else panic("a winner can have its own plot"))
+    won = candidates[at][winner] else panic("a winner can have its own plot")
+    merit = merit.plus(won.merit)
   }
 
   Outcome { layout, winners, merit }

@@ -2,7 +2,7 @@
 part of assignment
 
 spec fn gain_at(vacancies: [Vacancy?], plot: Int) -> Int {
-  if vacancies.get(plot) is some(some(vacancy)) { vacancy.gain.worth() } else { 0 }
+  if vacancies.get(plot) is some(some(vacancy)) { vacancy.chain.gain.worth() } else { 0 }
 }
 
 spec fn can_vacate(vacancies: [Vacancy?], plot: Int) -> Bool {
@@ -10,12 +10,12 @@ spec fn can_vacate(vacancies: [Vacancy?], plot: Int) -> Bool {
 }
 
 // What's gained by vacating this plot, and giving it to this bidder.
-spec fn gain_by(plots: [Merits], vacancies: [Vacancy?], plot: Int, bidder: Int) -> Int {
+spec fn gain_by(plots: [Candidates], vacancies: [Vacancy?], plot: Int, bidder: Int) -> Int {
   gain_at(vacancies, plot) + worth_of(plots, plot, bidder)
 }
 
 // Following a vacancy's moves gains at least what it says.
-spec fn are_attainable(plots: [Merits], winners: [Size], vacancies: [Vacancy?]) -> Bool {
+spec fn are_attainable(plots: [Candidates], winners: [Size], vacancies: [Vacancy?]) -> Bool {
   can_vacate(vacancies, winners.size)
     and gain_at(vacancies, winners.size) == 0
     and every plot, winner in winners {
@@ -30,7 +30,7 @@ spec fn are_attainable(plots: [Merits], winners: [Size], vacancies: [Vacancy?]) 
 // Moving the winner of `from` to `to` is no better a way to vacate `from` than the one that's
 // known.
 spec fn gains_nothing(
-  plots: [Merits],
+  plots: [Candidates],
   winners: [Size],
   vacancies: [Vacancy?],
   from: Int,
@@ -46,7 +46,12 @@ spec fn gains_nothing(
 }
 
 // No move to the plot `first`, or to a later one, gains anything.
-spec fn are_settled(plots: [Merits], winners: [Size], vacancies: [Vacancy?], first: Int) -> Bool {
+spec fn are_settled(
+  plots: [Candidates],
+  winners: [Size],
+  vacancies: [Vacancy?],
+  first: Int,
+) -> Bool {
   every to in first..winners.size + 1 {
     every from in 0..winners.size { gains_nothing(plots, winners, vacancies, from, to) }
   }
@@ -54,7 +59,7 @@ spec fn are_settled(plots: [Merits], winners: [Size], vacancies: [Vacancy?], fir
 
 // If this bidder has room and can take this plot, `best` gains as much.
 spec fn is_no_better(
-  plots: [Merits],
+  plots: [Candidates],
   limits: [Int],
   winners: [Size],
   vacancies: [Vacancy?],
@@ -72,7 +77,7 @@ spec fn is_no_better(
 }
 
 spec fn is_best_taker(
-  plots: [Merits],
+  plots: [Candidates],
   limits: [Int],
   winners: [Size],
   vacancies: [Vacancy?],
@@ -86,7 +91,7 @@ spec fn is_best_taker(
   }
 }
 
-proof fn worth_after_move(plots: [Merits], winners: [Size], plot: Int, bidder: Size) {
+proof fn worth_after_move(plots: [Candidates], winners: [Size], plot: Int, bidder: Size) {
   require 0 <= plot < winners.size
   claim total_worth(plots, winners.with_item_at(plot, bidder))
     == total_worth(plots, winners)
@@ -94,17 +99,17 @@ proof fn worth_after_move(plots: [Merits], winners: [Size], plot: Int, bidder: S
       + worth_of(plots, plot, bidder)
 }
 
-proof fn worth_after_push(plots: [Merits], winners: [Size], bidder: Size) {
+proof fn worth_after_push(plots: [Candidates], winners: [Size], bidder: Size) {
   claim total_worth(plots, winners + [bidder])
     == total_worth(plots, winners) + worth_of(plots, winners.size, bidder)
 }
 
-proof fn first_plots_are_allowed(plots: [Merits], limits: [Int], winners: [Size], count: Int) {
+proof fn first_plots_are_allowed(plots: [Candidates], limits: [Int], winners: [Size], count: Int) {
   require is_allowed(plots, limits, winners), 0 <= count <= winners.size
   claim is_allowed(plots, limits, winners[..count])
 }
 
-proof fn more_plots_are_no_easier(plots: [Merits], limits: [Int], count: Int) {
+proof fn more_plots_are_no_easier(plots: [Candidates], limits: [Int], count: Int) {
   require 0 <= count <= plots.size
   claim if is_best(plots, limits, count, none) { is_best(plots, limits, plots.size, none) }
 
@@ -148,7 +153,7 @@ spec fn plot_given_up(winners: [Size], rivals: [Size], bidder: Size) -> Int {
 
 // What `add_plot` knows once it has found the vacancies and their best taker.
 spec fn is_searched(
-  plots: [Merits],
+  plots: [Candidates],
   limits: [Int],
   winners: List<Size>,
   vacancies: [Vacancy?],
@@ -169,7 +174,7 @@ spec fn is_searched(
 // there that it lacks among the rivals. Give it that plot, and ask the same of the rival that it
 // displaces. Each such step brings the rivals closer to `winners`.
 proof fn rivals_gain_no_more(
-  plots: [Merits],
+  plots: [Candidates],
   limits: [Int],
   winners: List<Size>,
   vacancies: [Vacancy?],
@@ -210,7 +215,7 @@ proof fn rivals_gain_no_more(
 }
 
 proof fn best_taker_is_enough(
-  plots: [Merits],
+  plots: [Candidates],
   limits: [Int],
   winners: List<Size>,
   vacancies: [Vacancy?],
