@@ -6,7 +6,7 @@ import server/private_rows { Private }
 import server/saved_state { Tx }
 import server/verbs { Verbs }
 import ./access
-import ./conditions { Conditions, PlotCount }
+import ./conditions { Conditions, Groups, PlotCount }
 import ./pricing { Offers }
 import ./state { SealedBid, State, database }
 
@@ -16,7 +16,9 @@ pub fn add_routes(edit router: http.Router<Text>) {
   router.write("DELETE /auctions/:id/bid", withdraw)
 }
 
-data NewBid { offers: Offers, max_plots: PlotCount? = none }
+data NewBid { offers: Offers, max_plots: PlotCount? = none, one_of: Groups = [] }
+  where one_of.all(group => group.all(name => offers.any(offer => offer.plot == name))),
+    "one_of names a plot that this bid doesn't offer for"
 
 // A null is refused, since dropping a condition could give a developer more than it can take on.
 NewBid is Json { null_is_none = false }
@@ -45,18 +47,24 @@ fn save_bid(edit state: State, edit tx: Tx, id: Str, new: NewBid) {
     access.sealed_under(state, key) is some(saved)
       and saved.offers == new.offers
       and saved.conditions.max_plots == new.max_plots
+      and saved.conditions.one_of == new.one_of
   }
 
   plots = access.auction_to_bid_in(state, tx, id).terms.site.plots
   is_on_map = new.offers.all(offer => plots.any(plot => plot.name == offer.plot))
   error.check(is_on_map, "an offer names a plot that isn't on the map", code: "unknown_plot")
 
-  conditions = Conditions { max_plots: new.max_plots }
+  conditions = Conditions { max_plots: new.max_plots, one_of: new.one_of }
   bid = SealedBid { offers: new.offers, conditions, sealed_at: tx.now, sequence: tx.new_id() }
   state.bids.put((id, tx.user_id), Private(tx.user_id, bid))
 }
 
-pub data BidResponse is Json { offers: Offers, max_plots: PlotCount?, sealed_at: Moment }
+pub data BidResponse is Json {
+  offers: Offers,
+  max_plots: PlotCount?,
+  one_of: Groups?,
+  sealed_at: Moment,
+}
 
 fn show(caller: SignedIn<Text>, request: Request, id: Str) -> BidResponse {
   database.read(request, state => own(state, caller, id))
@@ -64,7 +72,13 @@ fn show(caller: SignedIn<Text>, request: Request, id: Str) -> BidResponse {
 
 pub fn own(state: State, caller: SignedIn<Text>, id: Str) -> BidResponse {
   bid = error.found(access.own_bid(state, caller, id))
-  BidResponse { offers: bid.offers, max_plots: bid.conditions.max_plots, sealed_at: bid.sealed_at }
+  Conditions { max_plots, one_of } = bid.conditions
+  BidResponse {
+    offers: bid.offers,
+    max_plots,
+    one_of: if one_of.is_empty() { none } else { one_of },
+    sealed_at: bid.sealed_at,
+  }
 }
 
 fn withdraw(caller: SignedIn<Text>, request: Request, id: Str) -> Response {

@@ -1,7 +1,23 @@
 // What a developer can take on.
-import ./wind { max_plots }
+import ./wind { PlotName, max_plots }
 
 pub type PlotCount = Int where 1 <= it <= max_plots
 
-// The conditions on a bid as a whole.
-pub data Conditions { max_plots: PlotCount? = none }
+// Plots of which the developer wins at most one.
+pub type Group = List<PlotName> where 2 <= it.size <= max_plots, "must name 2 to 16 plots"
+
+// A bid has too few offers for more groups than this. Testing that first keeps a long list cheap.
+pub type Groups = List<Group>
+  where it.size <= max_plots / 2 and name_each_plot_once(it),
+    "must be at most 8 groups, with no plot named twice"
+
+fn name_each_plot_once(groups: [Group]) -> Bool {
+  every i, group in groups {
+    every at, name in group {
+      not group[..at].has(name) and every j in 0..i { not groups[j].has(name) }
+    }
+  }
+}
+
+// The conditions on a bid as a whole. An offer has its own `max_lost_percent`.
+pub data Conditions { max_plots: PlotCount? = none, one_of: Groups = [] }

@@ -52,12 +52,18 @@ pub fn are_fair(terms: Terms, bids: [Bid], awards: [Award]) -> Bool {
 }
 
 pub fn keeps_conditions(terms: Terms, bid: Bid, awards: [Award]) -> Bool {
-  keeps_max_plots(bid, awards) and keeps_max_lost(terms, bid, awards)
+  keeps_max_plots(bid, awards) and keeps_one_of(bid, awards) and keeps_max_lost(terms, bid, awards)
 }
 
 pub fn keeps_max_plots(bid: Bid, awards: [Award]) -> Bool {
   most = bid.conditions.max_plots else return true
   awards.count(award => award.developer == bid.developer) <= most
+}
+
+pub fn keeps_one_of(bid: Bid, awards: [Award]) -> Bool {
+  bid.conditions.one_of.all(group => {
+    awards.count(award => award.developer == bid.developer and group.has(award.plot.name)) <= 1
+  })
 }
 
 pub fn keeps_max_lost(terms: Terms, bid: Bid, awards: [Award]) -> Bool {

@@ -50,6 +50,13 @@ test "a developer can't have more plots than its bid allows" {
   expect are_fair(sample_terms(), [ann, Bid { ..just_one, developer: "bo" }], awards_of([0, 1]))
 }
 
+test "a developer can't have two plots from one of its groups" {
+  ends = Bid { ..ann, conditions: Conditions { one_of: [["east", "west"]] } }
+  expect are_fair(sample_terms(), [ends], awards_of([0, 1]))
+  expect not are_fair(sample_terms(), [ends], awards_of([0, 2]))
+  expect are_fair(sample_terms(), [ann, Bid { ..ends, developer: "bo" }], awards_of([0, 2]))
+}
+
 test "an offer can't win a plot that loses more wind than it allows" {
   var picky = copy ann
   picky.offers[1].max_lost_percent = 12

@@ -77,8 +77,8 @@ fn limit_of(terms: Terms, bid: Bid) -> Int {
 
 type Position = Int where 0 <= it < max_plots
 
-// A plot, its position in the map's list, and each bidder's offer for it.
-data Lot { plot: Plot, position: Position, offers: List<Offer?> }
+// A plot, its position in the map's list, and each bidder's offer and group for it.
+data Lot { plot: Plot, position: Position, offers: List<Offer?>, groups: List<Int> }
 
 fn Lot.new(plot: Plot, position: Position, bids: [Bid]) -> Lot {
   claim result.plot == plot and result.has_offers_from(bids)
@@ -88,7 +88,13 @@ fn Lot.new(plot: Plot, position: Position, bids: [Bid]) -> Lot {
     offers.push(bid.offers.first_where(offer => offer.plot == plot.name))
   }
 
-  Lot { plot, position, offers }
+  Lot { plot, position, offers, groups: bids.map(bid => group_in(bid, plot, position)) }
+}
+
+// Numbers a bid's groups. A plot that's in none of its `one_of` gets a group to itself.
+fn group_in(bid: Bid, plot: Plot, position: Position) -> Int {
+  one_of = bid.conditions.one_of
+  one_of.find_where(group => group.has(plot.name)) else one_of.size + position
 }
 
 spec fn Lot.has_offers_from(self, bids: [Bid]) -> Bool {
@@ -132,7 +138,7 @@ fn Lot.candidates(self, terms: Terms, farms: [Plot]) -> Candidates {
     revenue = offer.price_after(steps)
     if revenue < terms.reserve or not offer.can_bear(lost) { return none }
     merit = Merit { revenue, precedence: place_value * (max_bidders - bidder) }
-    Candidate { merit, group: @position }
+    Candidate { merit, group: @groups[bidder] }
   })
 }
 

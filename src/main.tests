@@ -417,6 +417,80 @@ test "max_plots may be above the published limit, which still applies" with scen
   })
 }
 
+const three_offers: List<Offer> = [offer("A", 200, 0), offer("B", 190, 0), offer("C", 100, 0)]
+
+test "a developer wins one plot from a group, and can set max_plots as well" with scenarios {
+  (conditions, expected) = each(
+    (`"one_of": [["A", "B"]]`, "A breeze 150.00, B gale 190.00, C gale 100.00: 440.00"),
+    (`"one_of": [["A", "B"]], "max_plots": 1`, "A breeze 150.00, B gale 190.00: 340.00"),
+    (`"one_of": []`, "A gale 200.00, B gale 190.00, C gale 100.00: 490.00"),
+  )
+  breeze = bid_of([offer("A", 150, 0)])
+  with_server(() => {
+    expect outcome_of([bid_of(three_offers, conditions)], [breeze]) == expected
+  })
+}
+
+test "a tie goes to the earlier bid, as far as its conditions allow" with scenarios {
+  offers = ["A", "B", "C"].map(plot => offer(plot, 100, 0))
+  (gale, breeze) = (bid_of(offers, `"one_of": [["A", "B"]]`), bid_of(offers, `"max_plots": 1`))
+  with_server(() => {
+    expect outcome_of([gale], [breeze]) == "A gale 100.00, B breeze 100.00, C gale 100.00: 300.00"
+  })
+}
+
+// Returns bids whose conditions are malformed, each with some words of its refusal.
+fn malformed_bids() -> List<(Text, Text)> {
+  var found = List<(Text, Text)>()
+  for most in ["0", "17", "1.5", "null", `"1"`] {
+    found.push((bid_of(three_offers, `"max_plots": ` + most), "max_plots"))
+  }
+
+  for most in ["-1", "100.01", "5.001", "null"] {
+    body = bid_of(three_offers).replace(`"plot":"C"`, `"plot":"C","max_lost_percent":` + most)
+    found.push((body, "max_lost_percent"))
+  }
+
+  one_of_mistakes = [
+    (`[["A"]]`, "must name 2 to 16 plots"),
+    (`[[]]`, "must name 2 to 16 plots"),
+    (`[["A", "A"]]`, "no plot named twice"),
+    (`[["A", "B"], ["B", "C"]]`, "no plot named twice"),
+    (`[["A", "Z"]]`, "doesn't offer for"),
+    (`["A", "B"]`, "one_of"),
+    ("null", "one_of"),
+  ]
+  for (groups, words) in one_of_mistakes {
+    found.push((bid_of(three_offers, `"one_of": ` + groups), words))
+  }
+
+  found.push((bid_of(three_offers[..2], `"one_of": [["A", "C"]]`), "doesn't offer for"))
+  found
+}
+
+test "a malformed condition is refused, and the earlier bid keeps its place" with scenarios {
+  with_server(() => {
+    agency = log_in("agency")
+    auction = announce(agency, readme_terms)
+    (gale, breeze) = (admit(agency, auction, "gale"), admit(agency, auction, "breeze"))
+    expect gale.put("{auction}/bid", bid_of(three_offers, `"one_of": [["A", "B"]]`)).status() == 204
+    sealed = gale.get("{auction}/bid").body
+    _ = bid(breeze, auction, [offer("C", 100, 0)])
+    for (body, words) in malformed_bids() {
+      refusal = gale.put("{auction}/bid", body)
+      expect refusal.status() == 400 and refusal.text_at("message").contains(words)
+    }
+
+    scenarios.kill()
+    scenarios.start([])
+    expect gale.get("{auction}/bid").body == sealed
+    expect gale.get("{auction}/bid").json_at("one_of") == `[["A","B"]]`
+
+    wait(1h)
+    expect winners(auction) == "A gale 200.00, C gale 100.00"
+  })
+}
+
 test "a plot stays empty to keep a neighbor within its max_lost_percent" with scenarios {
   (most, expected) = each(
     (Percentage(6), "A breeze 100.00, C gale 290.00: 390.00"),
@@ -453,6 +527,27 @@ test "a winner's max_lost_percent is shown to nobody else" with scenarios {
   })
 }
 
+test "a winner's max_plots and one_of are shown to nobody else" with scenarios {
+  conditions = each(`"max_plots": 2`, `"one_of": [["A", "B"]]`)
+  two_worlds.run(with_server, worlds => {
+    agency = log_in("agency")
+    auction = announce(agency, readme_terms)
+    (gale, breeze) = (admit(agency, auction, "gale"), admit(agency, auction, "breeze"))
+    _ = worlds.secretly_either(
+      owner: gale,
+      outsiders: [breeze, agency, anonymous()],
+      () => gale.put("{auction}/bid", bid_of(three_offers, conditions)),
+      () => gale.put("{auction}/bid", bid_of(three_offers)),
+    )
+    _ = breeze.put("{auction}/bid", bid_of(three_offers, conditions))
+    _ = breeze.delete("{auction}/bid")
+    _ = bid(breeze, auction, [offer("A", 250, 0)])
+
+    wait(1h)
+    expect winners(auction) == "A breeze 250.00, B gale 190.00, C gale 100.00"
+  })
+}
+
 test "only its developer reads a max_lost_percent, before and after closing" with scenarios {
   with_server(() => {
     agency = log_in("agency")
@@ -481,11 +576,15 @@ test "a developer reads back just the conditions that its latest bid set" with s
     auction = announce(agency, readme_terms)
     gale = admit(agency, auction, "gale")
     offers: List<Offer> = [offer("A", 200, 0), offer("B", 190, 0)]
-    expect gale.put("{auction}/bid", bid_of(offers, `"max_plots": 16`)).status() == 204
-    expect gale.get("{auction}/bid").int_at("max_plots") == 16
+    picky: List<Offer> = [offer("A", 200, 0, max_lost_percent: 0), offers[1]]
+    conditions = `"max_plots":16,"one_of":[["B","A"]]`
+    expect gale.put("{auction}/bid", bid_of(picky, conditions)).status() == 204
+    expect gale.get("{auction}/bid").contains(`"offers":` + json.encode(picky) + "," + conditions)
 
     expect gale.put("{auction}/bid", bid_of(offers)).status() == 204
-    expect not gale.get("{auction}/bid").contains("max_plots")
+    for name in ["max_plots", "one_of", "max_lost_percent"] {
+      expect not gale.get("{auction}/bid").contains(name)
+    }
   })
 }
 
@@ -551,9 +650,17 @@ test "whatever fails during closing, the same awards are published" with scenari
 // The tests below find each route by themselves, starting from this developer.
 fn set_up_developer(name: Str) -> Customer {
   agency = log_in("agency")
-  auction = announce(agency)
+  fourth_plot = `"plots": [{"name": "north", "east": 0, "north": 1000},`
+  auction = announce(agency, outer_bank.replace(`"plots": [`, fourth_plot))
   developer = admit(agency, auction, name)
-  _ = bid(developer, auction, [offer("west", 100, 5), offer("middle", 80, 10)])
+  offers: List<Offer> = [
+    offer("west", 100, 5),
+    offer("middle", 80, 10, max_lost_percent: 12),
+    offer("east", 70, 0),
+    offer("north", 60, 0),
+  ]
+  conditions = `"max_plots": 2, "one_of": [["west", "north"], ["middle", "east"]]`
+  _ = developer.put("{auction}/bid", bid_of(offers, conditions))
   Customer {
     people: [developer],
     staff: [agency],

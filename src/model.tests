@@ -31,6 +31,13 @@ fn plain_sales(terms: Terms, bids: [Bid], winners: [Int]) -> List<Sale>? {
     won = winners.count(winner => winner == winners[at])
     if won > terms.plot_limit { return none }
     if bid.conditions.max_plots is some(most) and won > most { return none }
+    for group in bid.conditions.one_of {
+      for other, farm in terms.site.plots[..at] {
+        is_shared = group.has(plot.name) and group.has(farm.name)
+        if is_shared and winners[other] == winners[at] { return none }
+      }
+    }
+
     offered = try bid.offers.first_where(each => each.plot == plot.name)
 
     var lost = 0
@@ -107,6 +114,15 @@ pub fn random_bids(edit rng: random.Rng, plots: [Plot]) -> List<Bid> {
 pub fn add_random_conditions(edit rng: random.Rng, edit bids: List<Bid>) {
   for edit bid in bids {
     if rng.below(2) == 0 { bid.conditions.max_plots = 1 + rng.below(3) }
+    if rng.below(2) == 0 {
+      var names = bid.offers.map(offered => offered.plot)
+      rng.shuffle(edit names)
+      cut = rng.below(names.size + 1)
+      for group in [names[..cut], names[cut..]] {
+        if group.size >= 2 { bid.conditions.one_of.push(copy group) }
+      }
+    }
+
     if rng.below(2) == 0 {
       for edit offered in bid.offers {
         most = [0, rng.below(200), rng.below(2_000), 10_000][rng.below(4)]
