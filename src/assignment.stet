@@ -138,7 +138,7 @@ data Chain { gain: Merit = Merit {}, moves: Int = 0 }
 // Each move is checked by itself, so a chain mustn't move one bidder into the same group twice. One
 // that did would have a shortcut that gains as much, which is why fewer moves are better.
 fn Chain.beats(self, other: Chain) -> Bool {
-  @gain > other.gain or (@gain == other.gain and @moves < other.moves)
+  if @gain == other.gain { @moves < other.moves } else { @gain > other.gain }
 }
 
 // Returns whether this bidder has no plot in this group, apart from any that it's giving up.

@@ -7,7 +7,7 @@ import ./fairness {
   are_as_good, are_best, are_fair, are_in_map_order, are_right, keeps_conditions, rank_at,
   revenue_of, was_offered,
 }
-import ./pricing { Award, Bid, Offer, steps_lost }
+import ./pricing { Award, Bid, Offer, steps_lost, whole_steps }
 import ./terms { Terms, max_bidders }
 import ./wind { Plot, max_plots }
 
@@ -132,7 +132,7 @@ fn Lot.candidates(self, terms: Terms, farms: [Plot]) -> Candidates {
   }
 
   lost = terms.site.total_loss(@plot, farms)
-  steps = steps_lost(terms, @plot, farms)
+  steps = whole_steps(terms, lost)
   List.filled_by(@offers.size, bidder => {
     offer = try @offers[bidder]
     revenue = offer.price_after(steps)

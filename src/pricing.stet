@@ -36,8 +36,10 @@ pub fn steps_lost(terms: Terms, plot: Plot, farms: [Plot]) -> Steps {
   spec lost = terms.site.total_loss(plot, farms)
   claim terms.step_percent * result <= lost < terms.step_percent * (result + 1)
 
-  terms.site.total_loss(plot, farms).units / terms.step_percent.units
+  whole_steps(terms, terms.site.total_loss(plot, farms))
 }
+
+pub fn whole_steps(terms: Terms, lost: Percent) -> Steps { lost.units / terms.step_percent.units }
 
 // This is negative if the discounts come to more than the price.
 pub fn Offer.price_after(self, steps: Steps) -> Amount { @price - @discount_per_step * steps }

@@ -1,5 +1,5 @@
-// Runs two auctions of the largest size through the built server, and kills the server between the
-// bidding and the closing. The program's path is in PROGRAM, and its address in URL.
+// Runs three auctions of the largest size through the built server, and kills the server between
+// the bidding and the closing. The program's path is in PROGRAM, and its address in URL.
 import exec
 import json { Json }
 import settings
@@ -12,6 +12,13 @@ import ../src/wind { Plot, Rose, Site, Wake, max_plots }
 const password = "a long password"
 
 data Login is Json { name: Text, password: Text }
+
+data NewBid is Json {
+  offers: List<Offer>,
+  max_plots: Int? = none,
+  one_of: List<List<Text>>? = none,
+}
+
 data Session is Json { token: Text }
 data Auction is Json { id: Text, status: Text }
 data Award { plot: Text, developer: Text, bid: Amount, steps: Int, price: Amount }
@@ -61,12 +68,27 @@ fn square_terms(closes_at: Moment) -> Terms {
 // Each firm outbids the one before on every plot, and by more on later plots. That's hard on the
 // search, since every layout can be awarded and each new plot moves every winner. The best outcome
 // gives the plots to the last firms, in order.
-fn square_offers(firm: Int, plots: [Plot]) -> List<Offer> {
-  List.filled_by(plots.size, at => Offer {
+fn square_bid(firm: Int, plots: [Plot]) -> NewBid {
+  offers = List.filled_by(plots.size, at => Offer {
     plot: plots[at].name,
     price: Amount(999_999_000_000 + (firm + 1) * (at + 1)),
     discount_per_step: 1_000,
   })
+
+  NewBid { offers }
+}
+
+// The same offers, with every kind of condition. The last four firms can't bear any neighbor. The
+// eight before them share the rows two to a row, and take every other plot in it.
+fn conditional_bid(firm: Int, plots: [Plot]) -> NewBid {
+  var bid = square_bid(firm, plots)
+  for edit offer in bid.offers {
+    offer.max_lost_percent = if firm >= 96 { 0.01 } else { 99 }
+  }
+
+  bid.max_plots = 2
+  bid.one_of = plots.chunks(2).map(pair => pair.map(plot => Text(plot.name)))
+  bid
 }
 
 // Four rows of four, A1 to D4. A farm takes 12% from the next plot in its row, and 4% from the one
@@ -112,11 +134,13 @@ const rows_awards = "A1 firm0 100.00, A3 firm0 200.00, A4 firm2 98.00, "
   + "C1 firm6 100.00, C2 firm7 109.00, C3 firm6 100.00, C4 firm7 109.00, "
   + "D1 firm8 60.00, D2 firm8 60.00, D3 firm9 60.00, D4 firm98 60.00"
 
-fn rows_offers(firm: Int, plots: [Plot]) -> List<Offer> {
-  plots.map(plot => {
+fn rows_bid(firm: Int, plots: [Plot]) -> NewBid {
+  offers = plots.map(plot => {
     (price, discount_per_step) = rows_offer(firm, plot.name)
     Offer { plot: plot.name, price, discount_per_step }
   })
+
+  NewBid { offers }
 }
 
 // Announces an auction, has each firm bid in turn, and returns its id.
@@ -124,21 +148,21 @@ fn take_bids(
   agency: web.Client,
   firms: [web.Client],
   terms: Terms,
-  offers_of: fn(Int, [Plot]) -> List<Offer>,
+  bid_of: fn(Int, [Plot]) -> NewBid,
 ) -> Text {
   id = agency.post_json<Auction>("/auctions", json.encode(terms)).id
   for firm, client in firms {
     _ = agency.request("/auctions/{id}/bidders/firm{firm}", web.Request { method: "PUT" })
-    bid = json.object().put("offers", offers_of(firm, terms.site.plots)).finish()
+    bid = json.encode(bid_of(firm, terms.site.plots))
     _ = client.request("/auctions/{id}/bid", web.Request { method: "PUT", body: :json(bid) })
   }
 
   id
 }
 
-fn wait_for_awards(agency: web.Client, id: Str, terms: Terms) -> List<Award> {
+fn wait_for_awards(agency: web.Client, id: Str, terms: Terms, limit: Duration = 1m) -> List<Award> {
   while agency.get_json<Auction>("/auctions/{id}").status != "awarded" {
-    if Clock.now() > terms.closes_at + 1m { panic("the awards are late") }
+    if Clock.now() > terms.closes_at + limit { panic("the awards are late") }
     _ = tasks.sleep(100ms)
   }
 
@@ -146,24 +170,31 @@ fn wait_for_awards(agency: web.Client, id: Str, terms: Terms) -> List<Award> {
   agency.get_json<Published>("/auctions/{id}/awards").awards
 }
 
+fn check_square(awards: [Award], winner_at: fn(Int) -> Int) {
+  if awards.size != max_plots { panic("a plot is empty") }
+  for at, award in awards {
+    if award.developer != "firm{winner_at(at)}" { panic("a winner is wrong") }
+    if award.price != award.bid - Amount(1_000) * award.steps { panic("a price is wrong") }
+  }
+}
+
 fn main() {
   var server = start()
   agency = client_for("agency", "/login")
   firms = List.filled_by(max_bidders, firm => client_for("firm{firm}", "/join"))
   square = square_terms(Clock.now() + 15s)
-  square_id = take_bids(agency, firms, square, square_offers)
+  square_id = take_bids(agency, firms, square, square_bid)
   rows = rows_terms(Clock.now() + 15s)
-  rows_id = take_bids(agency, firms, rows, rows_offers)
+  rows_id = take_bids(agency, firms, rows, rows_bid)
+
+  // This closes later, so that it doesn't wait for the others to be decided.
+  conditional = Terms { ..square_terms(Clock.now() + 20s), plot_limit: max_plots }
+  conditional_id = take_bids(agency, firms, conditional, conditional_bid)
 
   _ = exec.stop(server, :kill, 0s)
   server = start()
 
-  awards = wait_for_awards(agency, square_id, square)
-  if awards.size != max_plots { panic("a plot is empty") }
-  for at, award in awards {
-    if award.developer != "firm{max_bidders - max_plots + at}" { panic("a winner is wrong") }
-    if award.price != award.bid - Amount(1_000) * award.steps { panic("a price is wrong") }
-  }
+  check_square(wait_for_awards(agency, square_id, square), at => max_bidders - max_plots + at)
 
   won = wait_for_awards(agency, rows_id, rows)
     .map(award => "{award.plot} {award.developer} {award.price}")
@@ -172,6 +203,9 @@ fn main() {
     Log.line("the four rows went to {won}")
     panic("an award is wrong")
   }
+
+  awards = wait_for_awards(agency, conditional_id, conditional, limit: 10s)
+  check_square(awards, at => 88 + at / 4 * 2 + at % 2)
 
   if exec.stop(server, :term, 10s) is not :exited(0) { panic("the server didn't stop cleanly") }
 }
