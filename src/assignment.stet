@@ -4,7 +4,7 @@
 // take another if it's at its limit, or if the two are in one of its groups. So this adds plots one
 // at a time, each by the best chain of such moves. That's the method of successive shortest paths,
 // which keeps the assignment optimal at each step.
-part proofs/assignment
+part proofs/assignment, proofs/chains
 
 import ./terms { Amount }
 
@@ -33,19 +33,23 @@ pub spec fn can_have(candidates: [Candidate?], bidder: Int) -> Bool {
   0 <= bidder < candidates.size and candidates[bidder] is not none
 }
 
-pub spec fn group_of(plots: [Candidates], plot: Int, bidder: Int) -> Int {
+pub spec fn group_of(plots: [Candidates], plot: Int, bidder: Int) -> Int? {
   if plots.get(plot) is some(candidates) and candidates.get(bidder) is some(some(candidate)) {
     candidate.group
   } else {
-    0
+    none
   }
 }
+
+pub spec fn limit_for(limits: [Int], bidder: Int) -> Int { limits.get(bidder) else 0 }
 
 // `winners` has the bidder for each of the first plots.
 pub spec fn is_allowed(plots: [Candidates], limits: [Int], winners: [Size]) -> Bool {
   winners.size <= plots.size
     and (every plot, winner in winners { can_have(plots[plot], winner) })
-    and (every bidder in winners { winners.count(winner => winner == bidder) <= limits[bidder] })
+    and (every bidder in winners {
+      winners.count(winner => winner == bidder) <= limit_for(limits, bidder)
+    })
     and every plot, winner in winners {
       every other in 0..plot {
         winners[other] != winner or group_of(plots, other, winner) != group_of(plots, plot, winner)
@@ -107,23 +111,23 @@ fn add_plot(plots: [Candidates], limits: [Int], take winners: List<Size>) -> Lis
   taker = best_taker(plots, limits, winners, vacancies)
   proof best_taker_is_enough(plots, limits, winners, vacancies, taker)
   var (plot, bidder) = try taker
+  proof chain_starts(plots, limits, winners, vacancies, plot, bidder)
   spec first_winners = winners
   spec most = total_worth(plots, winners) + gain_by(plots, vacancies, plot, bidder)
 
   // Each bidder displaces the next, until one takes the new plot.
   while plot < winners.size {
-    invariant is_allowed(plots, limits, winners) and are_possible(plots, winners, vacancies)
-    invariant plot <= winners.size and can_have(plots[plot], bidder)
-    invariant winners.count(winner => winner == bidder) < limits[bidder]
-    invariant winners.size == first_winners.size and vacancies[plot] is not none
+    invariant is_midway(plots, limits, first_winners, vacancies, winners, plot, bidder)
     invariant total_worth(plots, winners) + gain_by(plots, vacancies, plot, bidder) >= most
 
     vacancy = vacancies[plot] else panic("a chain of moves ends at the new plot")
+    proof chain_goes_on(plots, limits, first_winners, vacancies, winners, plot, bidder, vacancy)
     proof worth_after_move(plots, winners, plot, bidder)
     bidder = replace(edit winners[plot], bidder)
     plot = vacancy.winner_moves_to
   }
 
+  proof push_is_allowed(plots, limits, winners, bidder)
   proof worth_after_push(plots, winners, bidder)
   winners.push(bidder)
   winners
@@ -138,6 +142,8 @@ data Chain { gain: Merit = Merit {}, moves: Int = 0 }
 // Each move is checked by itself, so a chain mustn't move one bidder into the same group twice. One
 // that did would have a shortcut that gains as much, which is why fewer moves are better.
 fn Chain.beats(self, other: Chain) -> Bool {
+  claim result == is_ahead(@gain.worth(), @moves, other.gain.worth(), other.moves)
+
   if @gain == other.gain { @moves < other.moves } else { @gain > other.gain }
 }
 
@@ -149,6 +155,8 @@ fn is_group_free(
   group: Int,
   given_up: Size?,
 ) -> Bool {
+  claim result == has_none_in(plots, winners, bidder, group, given_up else -1)
+
   every plot, winner in winners {
     winner != bidder or given_up == plot or plots[plot][winner]?.group != group
   }
@@ -157,9 +165,10 @@ fn is_group_free(
 spec fn are_possible(plots: [Candidates], winners: [Size], vacancies: [Vacancy?]) -> Bool {
   winners.size < plots.size
     and vacancies.size == winners.size + 1
-    and every plot, winner in winners {
+    and every plot in 0..winners.size {
       if vacancies[plot] is some(vacancy) {
-        vacancy.winner_moves_to <= winners.size and can_have(plots[vacancy.winner_moves_to], winner)
+        vacancy.winner_moves_to <= winners.size
+          and can_move(plots, winners, plot, vacancy.winner_moves_to)
       }
     }
 }
@@ -186,6 +195,7 @@ fn best_vacancies(plots: [Candidates], winners: [Size]) -> List<Vacancy?> {
       so_far = vacancies[to]?.chain else continue
       for from, winner in winners {
         invariant vacancies[to] is not none and so_far.gain.worth() == gain_at(vacancies, to)
+        invariant so_far.moves == moves_at(vacancies, to)
         invariant has_improved or are_settled(plots, winners, vacancies, to + 1)
         invariant has_improved
           or every tried in 0..from { gains_nothing(plots, winners, vacancies, tried, to) }
@@ -214,9 +224,7 @@ fn best_taker(
 ) -> (Size, Size)? {
   require vacancies.size <= plots.size
   claim if result is some((plot, bidder)) {
-    plot < vacancies.size
-      and can_have(plots[plot], bidder)
-      and winners.count(winner => winner == bidder) < limits[bidder]
+    can_vacate(vacancies, plot) and can_take(plots, limits, winners, plot, bidder)
   }
 
   claim is_best_taker(plots, limits, winners, vacancies, vacancies.size, result)
@@ -225,6 +233,7 @@ fn best_taker(
   for plot, vacancy in vacancies {
     invariant if best is some((at, taker)) {
       best_chain.gain.worth() == gain_by(plots, vacancies, at, taker)
+        and best_chain.moves == moves_at(vacancies, at)
     }
 
     so_far = vacancy?.chain else continue
