@@ -1,5 +1,5 @@
 // The published rules, as a test of any list of awards. It knows nothing of how they were found.
-import ./pricing { Award, Bid, steps_lost }
+import ./pricing { Award, Bid, Offer, Quote, steps_lost }
 import ./terms { Terms }
 import ./wind { Plot }
 
@@ -75,6 +75,26 @@ pub fn keeps_max_lost(terms: Terms, bid: Bid, awards: [Award]) -> Bool {
   }))
 }
 
+// A developer can check this for itself: no `lost_percent` that's published for it is more than its
+// offer allowed.
+pub proof fn published_loss_is_bearable(
+  terms: Terms,
+  bids: [Bid],
+  awards: [Award],
+  bid: Bid,
+  award: Award,
+) {
+  require are_right(terms, bids, awards),
+    bids.has(bid),
+    awards.has(award),
+    award.developer == bid.developer
+  claim every offer in bid.offers {
+    if offer.plot == award.plot.name and offer.max_lost_percent is some(most) {
+      award.lost_percent <= most
+    }
+  }
+}
+
 pub fn are_in_map_order(farms: [Plot], plots: [Plot]) -> Bool {
   farms == plots.filter(plot => farms.has(plot))
 }
@@ -83,8 +103,13 @@ pub fn was_offered(award: Award, bids: [Bid]) -> Bool {
   award.offer.plot == award.plot.name
     and bids.any(
       bid => bid.developer == award.developer
-        and bid.offers.any(offer => offer.quote() == award.offer)
+        and bid.offers.any(offer => is_quote_of(award.offer, offer))
     )
+}
+
+fn is_quote_of(quote: Quote, offer: Offer) -> Bool {
+  (quote.plot, quote.price, quote.discount_per_step)
+    == (offer.plot, offer.price, offer.discount_per_step)
 }
 
 fn has_exact_price(award: Award, terms: Terms, farms: [Plot]) -> Bool {

@@ -1,11 +1,13 @@
 // Decides an auction, by comparing every layout. A layout is a choice of plots to build on. It
 // fixes each plot's lost wind, and so every price, which leaves only the winners to choose.
-part proofs/layouts, proofs/rivals
+part proofs/conditions, proofs/layouts, proofs/rivals
 
-import ./assignment { Candidate, Candidates, Merit, assign, can_have, is_allowed, total_worth }
+import ./assignment {
+  Candidate, Candidates, Merit, assign, can_have, group_of, is_allowed, limit_for, total_worth,
+}
 import ./fairness {
-  are_as_good, are_best, are_fair, are_in_map_order, are_right, keeps_conditions, rank_at,
-  revenue_of, was_offered,
+  are_as_good, are_best, are_fair, are_in_map_order, are_right, keeps_conditions, keeps_max_lost,
+  keeps_max_plots, keeps_one_of, rank_at, revenue_of, was_offered,
 }
 import ./pricing { Award, Bid, Offer, steps_lost, whole_steps }
 import ./terms { Terms, max_bidders }
@@ -60,6 +62,7 @@ pub fn decide(terms: Terms, bids: [Bid]) -> List<Award> {
   best = best_outcome(terms, limits, lots)
   proof layout_is_in_map_order(best.layout, lots, terms.site.plots)
   awards = award_layout(terms, bids, lots_in(best.layout, lots), best.winners)
+  proof winners_keep_conditions(terms, bids, chosen(best.layout, lots), best.winners, awards)
   proof best_outcome_beats_rivals(terms, bids, lots, best, awards)
   awards
 }
@@ -98,13 +101,15 @@ fn group_in(bid: Bid, plot: Plot, position: Position) -> Int {
 }
 
 spec fn Lot.has_offers_from(self, bids: [Bid]) -> Bool {
-  @offers.size == bids.size and every bidder, found in @offers {
-    if found is some(offer) {
-      offer.plot == @plot.name and bids[bidder].offers.has(offer)
-    } else {
-      bids[bidder].offers.all(offer => offer.plot != @plot.name)
+  @groups == bids.map(bid => group_in(bid, @plot, @position))
+    and @offers.size == bids.size
+    and every bidder, found in @offers {
+      if found is some(offer) {
+        offer.plot == @plot.name and bids[bidder].offers.has(offer)
+      } else {
+        bids[bidder].offers.all(offer => offer.plot != @plot.name)
+      }
     }
-  }
 }
 
 // Returns each bidder's offer as a candidate among these farms, or none if it's below the reserve
@@ -119,7 +124,10 @@ fn Lot.candidates(self, terms: Terms, farms: [Plot]) -> Candidates {
   }
 
   claim every bidder, found in result {
-    if found is some(candidate) { candidate.merit.worth() == @worth_to(terms, farms, bidder) }
+    if found is some(candidate) {
+      candidate.merit.worth() == @worth_to(terms, farms, bidder)
+        and @groups.get(bidder) == candidate.group
+    }
   }
 
   // An outcome's total precedence has a digit for each plot, with the first plot's leading. That
@@ -154,7 +162,9 @@ fn lots_in(layout: Size, lots: [Frozen<Lot>]) -> List<Frozen<Lot>> {
 
 spec fn are_apart(lots: [Frozen<Lot>]) -> Bool {
   every i in 0..lots.size {
-    every j in 0..i { lots[i].plot.name != lots[j].plot.name }
+    every j in 0..i {
+      lots[i].plot.name != lots[j].plot.name and lots[i].position != lots[j].position
+    }
   }
 }
 
@@ -162,15 +172,15 @@ spec fn are_apart(lots: [Frozen<Lot>]) -> Bool {
 data Outcome { layout: Size = 0, winners: List<Size> = [], merit: Merit = Merit {} }
 
 fn best_outcome(terms: Terms, limits: [Int], lots: [Frozen<Lot>]) -> Outcome {
-  claim result.is_possible(terms, lots)
-  claim every layout in 0..(1 << lots.size) { beats_layout(result, terms, lots, layout) }
+  claim result.is_possible(terms, limits, lots)
+  claim every layout in 0..(1 << lots.size) { beats_layout(result, terms, limits, lots, layout) }
 
   var best = Outcome {}
   for layout in 0..(1 << lots.size) {
-    invariant best.is_possible(terms, lots)
+    invariant best.is_possible(terms, limits, lots)
 
     // No earlier layout can do better, whoever wins it.
-    invariant every tried in 0..layout { beats_layout(best, terms, lots, tried) }
+    invariant every tried in 0..layout { beats_layout(best, terms, limits, lots, tried) }
 
     outcome = outcome_of(terms, limits, lots, layout) else continue
     if outcome.merit > best.merit { best = outcome }
@@ -181,19 +191,27 @@ fn best_outcome(terms: Terms, limits: [Int], lots: [Frozen<Lot>]) -> Outcome {
 
 // Returns the best outcome that has this layout, or none if its lots can't all be awarded.
 fn outcome_of(terms: Terms, limits: [Int], all_lots: [Frozen<Lot>], layout: Size) -> Outcome? {
-  claim if result is some(outcome) { outcome.is_possible(terms, all_lots) }
-  claim beats_layout(result, terms, all_lots, layout)
+  claim if result is some(outcome) { outcome.is_possible(terms, limits, all_lots) }
+  claim beats_layout(result, terms, limits, all_lots, layout)
 
   lots = lots_in(layout, all_lots)
   farms = lots.map(lot => lot.plot)
   candidates = lots.map(lot => lot.candidates(terms, farms))
+  prove every at, lot in lots {
+    every bidder: Size {
+      if can_have(candidates[at], bidder) {
+        group_of(candidates, at, bidder) == lot.groups.get(bidder)
+      }
+    }
+  }
+
   prove every rivals: List<Size> {
-    can_win(terms, lots, rivals)
+    can_win(terms, limits, lots, rivals)
       == (rivals.size == lots.size and is_allowed(candidates, limits, rivals))
   }
 
   prove every rivals: List<Size> {
-    if can_win(terms, lots, rivals) {
+    if can_win(terms, limits, lots, rivals) {
       worth(terms, lots, rivals) == total_worth(candidates, rivals)
     }
   }
@@ -213,7 +231,7 @@ fn outcome_of(terms: Terms, limits: [Int], all_lots: [Frozen<Lot>], layout: Size
 
 fn award_layout(terms: Terms, bids: [Bid], lots: [Frozen<Lot>], winners: [Size]) -> List<Award> {
   proved require has_one_bid_each(bids) and every lot in lots { lot.has_offers_from(bids) }
-  proved require can_win(terms, lots, winners)
+  proved require can_win(terms, limits_of(terms, bids), lots, winners)
   claim are_awards_of(result, terms, bids, lots, winners)
   claim result.map(award => award.plot) == lots.map(lot => lot.plot)
   claim every award in result { was_offered(award, bids) }

@@ -82,6 +82,7 @@ pub data Award {
 pub spec fn Award.is_explained_by(self, terms: Terms, farms: [Plot]) -> Bool {
   lists_upwind_farms(@upwind, terms.site, @plot, farms)
     and @lost_percent.units == min(@upwind.sum(farm => farm.lost_percent.units), 10_000)
+    and @lost_percent == terms.site.total_loss(@plot, farms)
     and terms.step_percent * @steps <= @lost_percent < terms.step_percent * (@steps + 1)
 }
 

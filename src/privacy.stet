@@ -9,7 +9,9 @@ import ./auctions
 import ./awards
 import ./bidders
 import ./bids
-import ./fairness { are_as_good, are_fair, are_in_map_order, are_right, rank_at, was_offered }
+import ./fairness {
+  are_as_good, are_fair, are_in_map_order, are_right, keeps_conditions, rank_at, was_offered,
+}
 import ./layouts { has_one_bid_each }
 import ./pricing { Award, Bid }
 import ./state { SealedBid, State }
@@ -71,9 +73,9 @@ pub fn another_bid_changes_no_reply(
   proof_only(identical(before, after))
 }
 
-// The awards hold nothing of an offer that lost, even one of a winner's. If the same developers bid
-// in the same order, and the two sets of bids differ only in offers that lose, the awards are
-// equal.
+// The awards hold nothing of an offer that lost, or of a condition, even a winner's. Say that the
+// same developers bid in the same order, and that two sets of bids differ only in offers that lose,
+// and in conditions that both sets of awards keep. Then the awards are equal.
 pub proof fn losing_offers_change_no_award(
   terms: Terms,
   sealed: [Bid],
@@ -86,6 +88,8 @@ pub proof fn losing_offers_change_no_award(
   require are_right(terms, sealed, won), won.all(award => was_offered(award, other_sealed))
   require are_right(terms, other_sealed, other_won),
     other_won.all(award => was_offered(award, sealed))
+  require other_sealed.all(bid => keeps_conditions(terms, bid, won)),
+    sealed.all(bid => keeps_conditions(terms, bid, other_won))
   claim won == other_won
 
   ranks_go_by_developers(sealed, other_sealed, won)

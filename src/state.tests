@@ -129,3 +129,23 @@ test "awards are fair to the sealed bids" {
   expect not can_award(before, "Ann", offer("west", 101, 5))
   expect not can_award(before, "Bo", offer("west", 100, 5))
 }
+
+test "awards that break a sealed condition aren't saved" {
+  terms = sample_terms()
+  farms = terms.site.plots[..2]
+  offers = farms.map(plot => offer(plot.name, 100, 5))
+  awards = List.filled_by(2, at => Award(terms, farms, farms[at], "Ann", offers[at]))
+  (conditions, is_kept) = each(
+    (Conditions { max_plots: 2 }, true),
+    (Conditions { max_plots: 1 }, false),
+    (Conditions { one_of: [["west", "middle"]] }, false),
+  )
+
+  var closed = with_ann_admitted()
+  bid = SealedBid { offers, conditions, sealed_at: Moment.epoch(), sequence: "1" }
+  closed.bids.put(("bank", "ann"), Private("ann", bid))
+  closed.auctions.put("bank", Auction { terms, stage: :closed })
+  awarded = Auction { terms, stage: :awarded(awards) }
+  expect is_allowed(closed, "", state => state.auctions.put("bank", awarded), elapsed: 1h)
+    == is_kept
+}

@@ -48,13 +48,24 @@ spec fn Lot.worth_to(self, terms: Terms, farms: [Plot], bidder: Int) -> Int {
     + place_value_at(@position) * (max_bidders - bidder)
 }
 
-// Each lot's winner has offered at least the reserve for it, and none is over the limit.
-spec fn can_win(terms: Terms, lots: [Frozen<Lot>], winners: [Size]) -> Bool {
+spec fn Lot.suits(self, terms: Terms, farms: [Plot], bidder: Int) -> Bool {
+  @offers.get(bidder) is some(some(offer)) and offer.can_bear(terms.site.total_loss(@plot, farms))
+}
+
+spec fn limits_of(terms: Terms, bids: [Bid]) -> [Int] { bids.map(bid => limit_of(terms, bid)) }
+
+// Each lot's winner has offered at least the reserve for it, and can bear its lost wind. None is
+// over its limit, or has two lots in one group.
+spec fn can_win(terms: Terms, limits: [Int], lots: [Frozen<Lot>], winners: [Size]) -> Bool {
   farms = lots.map(lot => lot.plot)
   winners.size == lots.size and every at, bidder in winners {
     lots[at].price_to(terms, farms, bidder) is some(price)
       and price >= terms.reserve.units
-      and winners.count(winner => winner == bidder) <= terms.plot_limit
+      and lots[at].suits(terms, farms, bidder)
+      and winners.count(winner => winner == bidder) <= limit_for(limits, bidder)
+      and every other in 0..at {
+        winners[other] != bidder or lots[other].groups.get(bidder) != lots[at].groups.get(bidder)
+      }
   }
 }
 
@@ -65,16 +76,22 @@ spec fn worth(terms: Terms, lots: [Frozen<Lot>], winners: [Size]) -> Int {
   range_list(0, lots.size).sum(at => lots[at].worth_to(terms, farms, winners[at]))
 }
 
-spec fn Outcome.is_possible(self, terms: Terms, all_lots: [Frozen<Lot>]) -> Bool {
+spec fn Outcome.is_possible(self, terms: Terms, limits: [Int], all_lots: [Frozen<Lot>]) -> Bool {
   lots = chosen(@layout, all_lots)
-  can_win(terms, lots, @winners) and @merit.worth() == worth(terms, lots, @winners)
+  can_win(terms, limits, lots, @winners) and @merit.worth() == worth(terms, lots, @winners)
 }
 
 // `found` is worth as much as any way to award this layout.
-spec fn beats_layout(found: Outcome?, terms: Terms, all_lots: [Frozen<Lot>], layout: Size) -> Bool {
+spec fn beats_layout(
+  found: Outcome?,
+  terms: Terms,
+  limits: [Int],
+  all_lots: [Frozen<Lot>],
+  layout: Size,
+) -> Bool {
   lots = chosen(layout, all_lots)
   every rivals: List<Size> {
-    if can_win(terms, lots, rivals) {
+    if can_win(terms, limits, lots, rivals) {
       found is some(outcome) and worth(terms, lots, rivals) <= outcome.merit.worth()
     }
   }

@@ -57,13 +57,14 @@ spec fn bidder_of(award: Award, bids: [Bid]) -> Size {
 proof fn fair_awards_can_win(terms: Terms, bids: [Bid], lots: [Frozen<Lot>], awards: [Award]) {
   require bids.size <= max_bidders,
     has_one_bid_each(bids),
+    are_apart(lots),
     lots.all(lot => lot.has_offers_from(bids))
   require are_fair(terms, bids, awards),
     awards.map(award => award.plot) == lots.map(lot => lot.plot)
 
   spec winners = awards.map(award => bidder_of(award, bids))
   claim are_awards_of(awards, terms, bids, lots, winners)
-  claim can_win(terms, lots, winners)
+  claim can_win(terms, limits_of(terms, bids), lots, winners)
 
   prove every at, award in awards {
     award.plot == lots[at].plot
@@ -71,6 +72,11 @@ proof fn fair_awards_can_win(terms: Terms, bids: [Bid], lots: [Frozen<Lot>], awa
       and bids[winners[at]].developer == award.developer
       and lots[at].offers[winners[at]] is some(offer)
       and offer.quote() == award.offer
+  }
+
+  prove are_awards_of(awards, terms, bids, lots, winners)
+  prove every bidder in winners { keeps_own_rules(terms, bids, lots, winners, bidder) } by {
+    conditions_agree(terms, bids, lots, winners, awards, bidder)
   }
 }
 
@@ -189,8 +195,9 @@ proof fn best_outcome_beats(
   layout = layout_of(farms, terms.site.plots)
   winners = rivals.map(award => bidder_of(award, bids))
   layout_picks_farms(layout, lots, terms.site.plots, farms)
+  prove are_apart(chosen(layout, lots))
   fair_awards_can_win(terms, bids, chosen(layout, lots), rivals)
-  prove beats_layout(best, terms, lots, layout)
+  prove beats_layout(best, terms, limits_of(terms, bids), lots, layout)
   prove worth(terms, chosen(layout, lots), winners) <= best.merit.worth()
 
   worth_from_awards(terms, bids, lots, layout, winners, rivals)
@@ -216,9 +223,11 @@ spec fn is_decided(
   awards: [Award],
 ) -> Bool {
   are_lots_for(lots, terms, bids)
-    and best.is_possible(terms, lots)
+    and best.is_possible(terms, limits_of(terms, bids), lots)
     and are_awards_of(awards, terms, bids, chosen(best.layout, lots), best.winners)
-    and every layout in 0..(1 << lots.size) { beats_layout(best, terms, lots, layout) }
+    and every layout in 0..(1 << lots.size) {
+      beats_layout(best, terms, limits_of(terms, bids), lots, layout)
+    }
 }
 
 proof fn best_outcome_beats_rivals(
