@@ -111,12 +111,12 @@ fn add_plot(plots: [Candidates], limits: [Int], take winners: List<Size>) -> Lis
   taker = best_taker(plots, limits, winners, vacancies)
   proof best_taker_is_enough(plots, limits, winners, vacancies, taker)
   var (plot, bidder) = try taker
-  proof chain_starts(plots, limits, winners, vacancies, plot, bidder)
   spec first_winners = winners
   spec most = total_worth(plots, winners) + gain_by(plots, vacancies, plot, bidder)
 
   // Each bidder displaces the next, until one takes the new plot.
   while plot < winners.size {
+    // The winners keep every limit and group after each move, and `bidder` has room for `plot`.
     invariant is_midway(plots, limits, first_winners, vacancies, winners, plot, bidder)
     invariant total_worth(plots, winners) + gain_by(plots, vacancies, plot, bidder) >= most
 
@@ -186,16 +186,13 @@ fn best_vacancies(plots: [Candidates], winners: [Size]) -> List<Vacancy?> {
   var vacancies = List<Vacancy?>.filled(new_plot, none), has_improved = true
   vacancies.push(Vacancy { chain: Chain {}, winner_moves_to: new_plot })
   while has_improved {
+    // Each vacancy that's known can really be reached, though there may be a better way.
     invariant are_possible(plots, winners, vacancies) and are_attainable(plots, winners, vacancies)
 
     has_improved = false
     for to in reverse 0..new_plot + 1 {
-      invariant has_improved or are_settled(plots, winners, vacancies, to)
-
       so_far = vacancies[to]?.chain else continue
       for from, winner in winners {
-        invariant vacancies[to] is not none and so_far.gain.worth() == gain_at(vacancies, to)
-        invariant so_far.moves == moves_at(vacancies, to)
         invariant has_improved or are_settled(plots, winners, vacancies, to + 1)
         invariant has_improved
           or every tried in 0..from { gains_nothing(plots, winners, vacancies, tried, to) }

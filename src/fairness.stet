@@ -55,7 +55,7 @@ pub fn keeps_conditions(terms: Terms, bid: Bid, awards: [Award]) -> Bool {
   keeps_max_plots(bid, awards) and keeps_one_of(bid, awards) and keeps_max_lost(terms, bid, awards)
 }
 
-pub fn keeps_max_plots(bid: Bid, awards: [Award]) -> Bool {
+fn keeps_max_plots(bid: Bid, awards: [Award]) -> Bool {
   most = bid.conditions.max_plots else return true
   awards.count(award => award.developer == bid.developer) <= most
 }

@@ -7,7 +7,7 @@ import ./assignment {
 }
 import ./fairness {
   are_as_good, are_best, are_fair, are_in_map_order, are_right, keeps_conditions, keeps_max_lost,
-  keeps_max_plots, keeps_one_of, rank_at, revenue_of, was_offered,
+  keeps_one_of, rank_at, revenue_of, was_offered,
 }
 import ./pricing { Award, Bid, Offer, steps_lost, whole_steps }
 import ./terms { Terms, max_bidders }

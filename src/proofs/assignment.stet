@@ -232,7 +232,6 @@ proof fn groups_won_differ(plots: [Candidates], limits: [Int], winners: [Size], 
   claim groups_won(plots, winners, bidder).all_distinct(group => group)
 
   if winners.size > 0 {
-    first_plots_are_allowed(plots, limits, winners, winners.size - 1)
     groups_won_differ(plots, limits, winners[..winners.size - 1], bidder)
   }
 }
@@ -254,12 +253,7 @@ proof fn more_plots_take_more_groups(
 
   (won, rivals_won) = (groups_won(plots, winners, bidder), groups_won(plots, rivals, bidder))
   groups_won_differ(plots, limits, winners, bidder)
-  if won.first_where(group => not rivals_won.has(group)) is some(group) {
-    prove not has_none_in(plots, winners, bidder, group, -1)
-    prove has_none_in(plots, rivals, bidder, group, -1)
-  } else {
-    pigeonhole(won, group => group, rivals_won)
-  }
+  if won.all(group => rivals_won.has(group)) { pigeonhole(won, group => group, rivals_won) }
 }
 
 // This bidder has room for `plot` among `rivals`, and not among `winners`. Returns a plot that it

@@ -47,26 +47,6 @@ spec fn is_midway(
     }
 }
 
-proof fn chain_starts(
-  plots: [Candidates],
-  limits: [Int],
-  winners: [Size],
-  vacancies: [Vacancy?],
-  plot: Size,
-  bidder: Size,
-) {
-  require is_allowed(plots, limits, winners)
-  require can_vacate(vacancies, plot), can_take(plots, limits, winners, plot, bidder)
-  require is_best_taker(plots, limits, winners, vacancies, vacancies.size, some((plot, bidder)))
-  claim is_midway(plots, limits, winners, vacancies, winners, plot, bidder)
-
-  prove every other in 0..vacancies.size {
-    is_no_better(plots, limits, winners, vacancies, other, bidder, some((plot, bidder)))
-  }
-
-  prove is_first_choice(plots, vacancies, plot, bidder)
-}
-
 proof fn move_is_first_choice(
   plots: [Candidates],
   winners: [Size],
@@ -85,9 +65,6 @@ proof fn move_is_first_choice(
   claim gain_by(plots, vacancies, to, winners[plot])
     == gain_by(plots, vacancies, plot, winners[plot])
   claim is_first_choice(plots, vacancies, to, winners[plot])
-
-  prove gains_nothing(plots, winners, vacancies, plot, to)
-  prove every other in 0..vacancies.size { gains_nothing(plots, winners, vacancies, plot, other) }
 }
 
 proof fn chain_goes_on(
@@ -120,18 +97,5 @@ proof fn chain_goes_on(
   claim gain_by(plots, vacancies, to, winners[plot])
     == gain_by(plots, vacancies, plot, winners[plot])
 
-  (displaced, after) = (winners[plot], winners.with_item_at(plot, bidder))
-  prove displaced == first_winners[plot]
   move_is_first_choice(plots, first_winners, vacancies, plot, vacancy)
-  swap_is_allowed(plots, limits, winners, plot, bidder)
-  prove every at, winner in after {
-    if winner == displaced {
-      group_of(plots, at, displaced) != group_of(plots, to, displaced)
-    }
-  } by {
-    prove at != plot and winners[at] == displaced
-    if first_winners[at] != displaced { prove is_first_choice(plots, vacancies, at, displaced) }
-  }
-
-  prove can_take(plots, limits, after, to, displaced)
 }

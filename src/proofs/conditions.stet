@@ -47,13 +47,6 @@ proof fn numbers_match_groups(bid: Bid, lot: Lot, other: Lot) {
   require lot.position != other.position
   claim (group_in(bid, lot.plot, lot.position) == group_in(bid, other.plot, other.position))
     == bid.conditions.one_of.any(group => group.has(lot.plot.name) and group.has(other.plot.name))
-
-  one_of = bid.conditions.one_of
-  prove every i, group in one_of {
-    every j in 0..i {
-      every name in group { not one_of[j].has(name) }
-    }
-  }
 }
 
 proof fn at_most_one(awards: [Award], is_counted: fn(Award) -> Bool) {
@@ -143,10 +136,6 @@ proof fn conditions_agree(
   claim keeps_own_rules(terms, bids, lots, winners, bidder)
     == (won <= terms.plot_limit and keeps_conditions(terms, bids[bidder], awards))
 
-  prove every at, award in awards {
-    (award.developer == bids[bidder].developer) == (winners[at] == bidder)
-  }
-
   prove won == winners.count(winner => winner == bidder)
   groups_agree(terms, bids, lots, winners, awards, bidder)
   lost_wind_agrees(terms, bids, lots, winners, awards, bidder)
@@ -162,7 +151,6 @@ proof fn winners_keep_conditions(
   require are_won_by(awards, terms, bids, lots, winners)
   require can_win(terms, limits_of(terms, bids), lots, winners)
   claim every bidder, bid in bids { keeps_conditions(terms, bid, awards) } by {
-    prove keeps_own_rules(terms, bids, lots, winners, bidder)
     conditions_agree(terms, bids, lots, winners, awards, bidder)
   }
 }

@@ -25,22 +25,12 @@ proof fn farms_are_apart(terms: Terms, farms: [Plot]) {
   claim every i in 0..farms.size {
     every j in 0..i { farms[i].name != farms[j].name }
   }
-
-  plots = terms.site.plots
-  prove every i in 0..plots.size {
-    every j in 0..i { plots[i].name != plots[j].name }
-  }
 }
 
 proof fn one_offer_for_a_plot(sealed: [Bid], award: Award, other: Award) {
   require has_one_bid_each(sealed), was_offered(award, sealed), was_offered(other, sealed)
   require award.plot == other.plot, award.developer == other.developer
   claim award.offer == other.offer
-
-  if sealed.first_where(bid => bid.developer == award.developer) is some(bid) {
-    prove bid.offers.any(offer => offer.quote() == award.offer)
-      and bid.offers.any(offer => offer.quote() == other.offer)
-  }
 }
 
 proof fn winners_settle_awards(terms: Terms, sealed: [Bid], won: [Award], other_won: [Award]) {
@@ -64,6 +54,5 @@ proof fn winners_settle_awards(terms: Terms, sealed: [Bid], won: [Award], other_
     rank_names_the_winner(terms, sealed, won, award.plot)
     rank_names_the_winner(terms, sealed, other_won, award.plot)
     one_offer_for_a_plot(sealed, award, other)
-    prove award.upwind == other.upwind
   }
 }
