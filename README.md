@@ -4,8 +4,9 @@ An HTTP service that awards offshore wind plots from sealed bids, whose values f
 farm is built upwind.
 
 An agency enters a map and its winds. Developers seal a price for each plot that they want, and a
-discount for every step of lost wind. At closing the service compares every layout, including those
-with empty buffer plots, and publishes the one that raises the most, with each discount explained.
+discount for every step of lost wind, with any conditions on what they can take on. At closing the
+service compares every layout, including those with empty buffer plots, and publishes the one that
+raises the most, with each discount explained.
 
 ## Running it
 
@@ -14,7 +15,8 @@ with empty buffer plots, and publishes the one that raises the most, with each d
 
 Those two settings create the agency's account. It listens on `HOST`:`PORT` (127.0.0.1:8080), and
 saves its data in the folder `DATA` (data). The files aren't encrypted, so whoever can read them can
-read the bids.
+read the bids and their conditions, and the log shows who bid. **So the server has to be run by a
+host that's independent of the agency.**
 
 This runs an auction that closes in ten seconds:
 
@@ -49,6 +51,30 @@ A and C are awarded. B stays empty, since it would pay 50 and take 60 more off C
 > gale bid 200.00 for C, which loses 6.00% of its wind (6.00% to A). That is 1 whole step of 5.00%
 > at 20.00 each, so it gets 20.00 off and pays 180.00.
 
+## Conditions
+
+A bid can say what its developer can take on. Each condition is optional, and they can be combined.
+
+```sh
+curl -s -X PUT $url/auctions/$id/bid --oauth2-bearer $gale --json '{
+  "max_plots": 2, "one_of": [["A", "B"]], "offers": [
+  {"plot": "A", "price": 200, "discount_per_step": 20},
+  {"plot": "B", "price": 80, "discount_per_step": 10},
+  {"plot": "C", "price": 200, "discount_per_step": 20, "max_lost_percent": 5}]}'
+```
+
+With this bid in place of the one above, gale gets only A, since C would lose 6% to it.
+
+| Condition | Its form | What it means |
+|-|-|-|
+| `max_plots` | A whole number from 1 to 16 | The developer wins at most this many plots. The published limit still applies |
+| `one_of` | Groups of two or more plots that the bid offers for, with no plot named twice | It wins at most one plot from each group |
+| `max_lost_percent`, in an offer | 0 to 100 | That offer wins only if its plot's published `lost_percent` is at most this, counting the developer's own farms |
+
+A malformed condition gets 400, and any earlier bid stays. A new bid replaces the old one's
+conditions too. They're only ever shown to their own developer, even if it wins, though others may
+guess at them from who wins what. A release from before conditions won't start on data that has any.
+
 ## Routes
 
 | Route | Who | What it does |
@@ -61,7 +87,7 @@ A and C are awarded. B stays empty, since it would pay 50 and take 60 more off C
 | `PUT /auctions/:id/bidders/:name` | agency | Admits a developer, before closing |
 | `GET /auctions/:id/bidders` | agency | Lists who is admitted |
 | `PUT`, `DELETE /auctions/:id/bid` | admitted developer | Seals, replaces or withdraws its bid, before closing |
-| `GET /auctions/:id/bid` | developer | Shows its own bid |
+| `GET /auctions/:id/bid` | developer | Shows its own bid, with its conditions |
 | `GET /auctions/:id/awards` | anyone | Shows the awards and the empty plots, or 409 until they're published |
 | `GET /healthz` | anyone | Says that the server is up |
 
@@ -71,8 +97,9 @@ published.
 
 A refusal looks like `{"error": "closed", "message": "this auction has closed"}`.
 
-An auction has at most 16 plots and 100 bidders, and at that size is decided in about two seconds.
-Amounts and percentages have up to two decimal places, and an amount is at most a trillion.
+An auction has at most 16 plots and 100 bidders, and at that size is decided in about two seconds,
+with or without conditions. Amounts and percentages have up to two decimal places, and an amount is
+at most a trillion.
 
 ## How an auction is decided
 
@@ -84,7 +111,9 @@ Amounts and percentages have up to two decimal places, and an amount is at most 
    farms add up, to at most 100%.
 2. **Price.** An offer loses its `discount_per_step` for each whole `step_percent` of lost wind.
 3. **Awards.** The outcome with the greatest total price wins, among those where every price is at
-   least `reserve`, and nobody has more than `plot_limit` plots.
+   least `reserve`, nobody has more than `plot_limit` plots, and every winner's conditions are kept.
+   So a developer may get its second choice, and a plot may stay empty to keep a neighbor's wind. A
+   condition never changes how a price is worked out.
 4. **Ties.** The first plot in the map's list where two such outcomes differ decides. An earlier bid
    beats a later one, and any bid beats an empty plot.
 
@@ -99,11 +128,14 @@ its stored bids (src/fairness.stet, src/state.stet, src/access.stet):
   that's lost to the awarded farms.
 - No price is below the reserve, or above the offer.
 - No developer receives more plots than the limit, and no plot is awarded twice.
-- No other awards that keep those rules would raise more, and ties go as described above.
+- No developer receives more plots than its `max_plots`, two from one of its `one_of` groups, or a
+  plot whose `lost_percent` is above its offer's `max_lost_percent`.
+- No other awards that keep those rules and conditions would raise more, and ties go as described
+  above.
 - An award's `upwind` names just the awarded farms that take wind from it, with the right amounts.
   They add up to its `lost_percent`, to at most 100%, and that gives its steps.
 
-The first three are also checked as the awards are saved. Awards that were saved by an earlier
+The first four are also checked as the awards are saved. Awards that were saved by an earlier
 version aren't checked again.
 
 **Proved of lost wind** (src/wind.stet): it's exactly what the rule above gives. A farm takes nothing
@@ -120,21 +152,24 @@ unless the wind sometimes blows from its side of the plot.
 **Proved of the functions that the handlers call** (src/bids.stet, src/awards.stet,
 src/privacy.stet). That each handler passes on its inputs, and sends that reply, is only tested.
 - A well-formed bid is accepted exactly if it's in time, from an admitted developer, and for plots on
-  the map. Its offers are saved as they were sent.
+  the map. Its offers and conditions are saved as they were sent.
 - The published winners, figures, revenue and empty plots are those of the saved awards.
-- Adding, changing or removing a stored bid changes no reply or refusal that anyone else gets from
-  the five GET routes under /auctions.
-- Those routes also show the awards, which hold nothing of an offer that lost, even one of a
-  winner's. If the same developers bid in the same order, and two sets of bids differ only in offers
-  that lose, their awards are equal. Anyone can still infer that no other offer was good enough to
-  win. Nothing is proved about how long a reply or a decision takes.
+- Adding, changing or removing a stored bid, or its conditions, changes no reply or refusal that
+  anyone else gets from the five GET routes under /auctions.
+- Those routes also show the awards, which hold nothing of an offer that lost or of a condition,
+  even a winner's. If the same developers bid in the same order, and two sets of bids differ only in
+  offers that lose, and in conditions that both outcomes keep, their awards are equal. Anyone can
+  still infer that no other outcome was both allowed and better. Nothing is proved about how long a
+  reply or a decision takes.
 
 **Only tested:**
 - That the search ends without a panic, and that its awards are published, even through crashes and
-  races. Generated auctions of up to 10 plots are compared with a plain model. Two of 16 plots and
-  100 bidders have known answers, one with a buffer, a reserve and a limit that bind, and ties.
+  races. Generated auctions of up to 10 plots, with and without conditions, are compared with a
+  plain model. Three of 16 plots and 100 bidders have known answers. One has a buffer, a reserve and
+  a limit that bind, and ties. Another is full of conditions, and has to take under ten seconds.
+- That a malformed condition is refused, with a message that says why.
 - That a later bid is stored as the later one, and an admitted developer under its own name.
-- That a developer can be admitted, and can read back or withdraw its bid.
+- That a developer can be admitted, and can read back its bid and conditions, or withdraw them.
 - That an auction's terms are saved and shown as they were sent.
 - The wording of each `explanation`, and the lists in `shadows` and `buffer_for`.
 - That no reply to a write gives away someone else's bid.
