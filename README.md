@@ -73,7 +73,10 @@ With this bid in place of the one above, gale gets only A, since C would lose 6%
 
 A malformed condition gets 400, and any earlier bid stays. A new bid replaces the old one's
 conditions too. They're only ever shown to their own developer, even if it wins, though others may
-guess at them from who wins what. A release from before conditions won't start on data that has any.
+guess at them from who wins what.
+
+Data from before conditions still opens. But once any bid is sealed in it, an older release won't
+start on it unless it's told to drop the conditions.
 
 ## Routes
 
