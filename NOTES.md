@@ -3,11 +3,12 @@
 ## Open questions
 The owner hasn't settled these. Each says what was decided for now.
 
-- **May the awards hint at a condition?** Yes. No reply shows one, but a rival who sees a winner take
-  just one plot, or a plot stay empty beside it, may guess why. The delay before the awards also
-  depends on the conditions. The first can't be hidden while the best outcome is published.
-- **Is a condition of `null` left out?** No, it gets 400. A client's slip would otherwise bind its
-  developer to more than it can take on.
+- **Can an auction be cancelled once its awards are published?** No, that gets 409 `awarded`, even if
+  the site has lost its permit. Published awards never change (rule 9), and the ticket on cancelling
+  doesn't lift that rule.
+- **Can it be cancelled after closing, while the awards are still being decided?** Yes, since the
+  ticket sets no deadline and nothing is published yet. That usually lasts a few seconds at most. The
+  agency has seen no bid by then, though it may guess at them from the delay.
 
 ## Rules that must always hold
 1. A winner pays exactly its bid, less its stated discounts for the farms actually awarded upwind.
@@ -21,6 +22,9 @@ The owner hasn't settled these. Each says what was decided for now.
 9. Published terms and awards never change.
 10. A discount's explanation names just the awarded farms that take that plot's wind, and its figures
     add up. If their shares come to more than all the wind, it says so.
+11. Only the agency can cancel an auction.
+12. A cancelled auction takes no more bids, and awards no plot.
+13. A cancellation is final, and its reason and time never change.
 
 ## Other rules
 - The best outcome is the one whose discounted prices add up to the most, and not the one with the
@@ -34,13 +38,21 @@ The owner hasn't settled these. Each says what was decided for now.
 - Replacing a bid replaces all of its offers and conditions, and gives up its place in a tie. So does
   sending the same bid again, unless it repeats the first one's `idempotency-key` header.
 - A bid that's refused leaves any earlier one as it was, with its place in a tie.
+- A condition of `null` gets 400, and isn't taken as left out. A client's slip would otherwise bind
+  its developer to more than it can take on.
 - A bid is read back with just the conditions that it set, so an empty `one_of` isn't shown.
 - A bid that arrives exactly at `closes_at` is too late.
 - If the server is down at closing, the auction is decided when it's back. Bidding isn't extended.
 - The awards are published as soon as they're decided, though that delay may hint at the losing bids.
+- The awards may hint at a condition, though no reply shows one. A rival who sees a winner take just
+  one plot, or a plot stay empty beside it, may guess why, and the delay depends on conditions too.
 - `buffer_for` names the awarded plots that a farm on an empty plot would take wind from, even if
   nobody bid for it. Saying why it's empty would give away losing bids or conditions.
-- The agency can't edit or cancel an auction, or take back an admission, since bidders rely on those.
+- The agency can't edit an auction or take back an admission, since bidders rely on those.
+- A request to cancel gets the first refusal that applies, of 401, 403, 404, 400 and 409.
+- Zero-width spaces count as white space in a cancellation's reason.
+- A write that repeats an `idempotency-key` header gets its first reply again and changes nothing,
+  even if the auction has been cancelled since.
 - One developer is one account that the agency has admitted to the auction.
 - The agency learns whose account it admits by asking the developer. A rival can sign up first under
   a firm's name or a look-alike, and has a second plot limit if that's admitted.
