@@ -3,7 +3,7 @@ import error
 import json { Json }
 import server/http { Anyone, Created, Reply, Request, Response, Staff }
 import server/verbs { Verbs }
-import ./state { Auction, State, database }
+import ./state { Auction, Cancellation, State, database }
 import ./terms { Terms }
 import ./wind { Shadow }
 
@@ -13,25 +13,30 @@ pub fn add_routes(edit router: http.Router<Text>) {
   router.read("GET /auctions/:id", show)
 }
 
-pub type Status = open | closed | awarded
+pub type Status = open | closed | awarded | cancelled
 
 // An auction counts as closed from its closing time, even if that isn't saved yet.
 fn status_of(auction: Auction, now: Moment) -> Status {
-  if auction.stage is :awarded(_) {
-    :awarded
-  } else if auction.is_open(now) {
-    :open
-  } else {
-    :closed
+  match auction.stage {
+    :open | :closed => if auction.is_open(now) { :open } else { :closed }
+    :awarded(_) => :awarded
+    :cancelled(_) => :cancelled
   }
 }
 
-pub data AuctionResponse is Json { id: Text, status: Status, terms: Terms, shadows: List<Shadow> }
+pub data AuctionResponse is Json {
+  id: Text,
+  status: Status,
+  cancellation: Cancellation?,
+  terms: Terms,
+  shadows: List<Shadow>,
+}
 
 fn describe(id: Str, auction: Auction, now: Moment) -> AuctionResponse {
   AuctionResponse {
     id,
     status: status_of(auction, now),
+    cancellation: auction.cancellation(),
     terms: auction.terms,
     shadows: auction.terms.site.shadows(),
   }

@@ -29,7 +29,7 @@ pub fn published(state: State, id: Str) -> AwardsResponse {
     fails
   }
 
-  auction = error.found(state.auctions.get(id))
+  auction = state.uncancelled_auction(id)
   :awarded(awards) =
     auction.stage else fail error.conflict("the awards aren't published yet", code: "not_awarded")
   site = auction.terms.site

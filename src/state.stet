@@ -12,12 +12,21 @@ import ./terms { Terms }
 // The role of the agency's accounts. Everyone who signs up is a developer, with role 0.
 pub const agency_role = 1
 
+pub type Reason = Text
+  where 1 <= it.size <= 500 and not it.is_blank(), "must be 1 to 500 bytes, and not all white space"
+
+pub data Cancellation { reason: Reason, cancelled_at: Moment }
+
 // Closing is saved, so that setting the clock back can't reopen an auction.
-pub type Stage = open | closed | awarded(List<Award>)
+pub type Stage = open | closed | awarded(List<Award>) | cancelled(Cancellation)
 
 pub data Auction { terms: Terms, stage: Stage = :open }
 
 pub fn Auction.is_open(self, now: Moment) -> Bool { @stage is :open and now < @terms.closes_at }
+
+pub fn Auction.cancellation(self) -> Cancellation? {
+  if @stage is :cancelled(cancellation) { cancellation } else { none }
+}
 
 pub data AuctionIndexes { closes: store.Due }
 
@@ -54,9 +63,19 @@ fn State.is_open(self, id: Str, now: Moment) -> Bool {
   @auctions.get(id) is some(auction) and auction.stage is :open and now < auction.terms.closes_at
 }
 
-// Fails with 404 if there's no such auction, and with 409 if it has closed.
-pub fn State.open_auction(self, id: Str, now: Moment) -> Auction {
+// Fails with 404 if there's no such auction, and with 409 if it has been cancelled.
+pub fn State.uncancelled_auction(self, id: Str) -> Auction {
   auction = error.found(@auctions.get(id))
+  if auction.stage is :cancelled(_) {
+    fail error.conflict("this auction has been cancelled", code: "cancelled")
+  }
+
+  auction
+}
+
+// The same, but it also fails with 409 if the auction has closed.
+pub fn State.open_auction(self, id: Str, now: Moment) -> Auction {
+  auction = @uncancelled_auction(id)
   if not auction.is_open(now) {
     fail error.conflict("this auction has closed", code: "closed")
   }
@@ -102,12 +121,30 @@ pub State is saved_state.Stored {
       (id, earlier, later) => match (earlier?.stage, later?.stage) {
         (none, some(:open)) | (some(:closed), some(:awarded(_))) => true
         (some(:open), some(:closed)) => not before.is_open(id, tx.now)
+        (some(:open) | some(:closed), some(:cancelled(_))) => true
         (old_stage, new_stage) => old_stage == new_stage
       },
     )
 
     kept_in_order = tx.keeps_rule("an auction never closes early, and is awarded once", in_order)
     proved require kept_in_order
+
+    cancelled_by_agency = auctions.all_changes(before.auctions, (_, earlier, later) => {
+      some(:cancelled(cancellation)) = later?.stage else return true
+      earlier?.stage == later?.stage
+        or (tx.role >= agency_role and cancellation.cancelled_at == tx.now)
+    })
+
+    kept_cancelled_by_agency =
+      tx.keeps_rule("only the agency cancels an auction, at the time shown", cancelled_by_agency)
+    proved require kept_cancelled_by_agency
+
+    stays_cancelled = auctions.all_changes(before.auctions, (_, earlier, later) => {
+      earlier?.stage is not some(:cancelled(_)) or earlier?.stage == later?.stage
+    })
+
+    kept_stays_cancelled = tx.keeps_rule("a cancellation is final", stays_cancelled)
+    proved require kept_stays_cancelled
 
     fair_awards = auctions.all_changes(before.auctions, (id, earlier, later) => {
       (some(:closed), some(:awarded(awards))) = (earlier?.stage, later?.stage) else return true

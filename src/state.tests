@@ -92,11 +92,11 @@ test "a bid changes only after admission and before closing" {
   expect not is_allowed(before, "ann", withdraw_for_ann, elapsed: 1h)
 }
 
-fn can_move(from: Stage, to: Stage, elapsed: Duration) -> Bool {
+fn can_move(from: Stage, to: Stage, elapsed: Duration, user_id: Str = "agency") -> Bool {
   var before = State {}
   before.auctions.put("bank", Auction { terms: sample_terms(), stage: from })
   moved = Auction { terms: sample_terms(), stage: to }
-  is_allowed(before, "agency", state => state.auctions.put("bank", moved), elapsed)
+  is_allowed(before, user_id, state => state.auctions.put("bank", moved), elapsed)
 }
 
 test "an auction never closes early, and is awarded once" {
@@ -109,6 +109,45 @@ test "an auction never closes early, and is awarded once" {
   award = Award(terms, [], terms.site.plots[0], "ann", offer("west", 100, 5))
   expect not can_move(:awarded([]), :awarded([award]), 1h)
   expect not can_move(:awarded([award]), :closed, 1h)
+}
+
+fn cancelled_after(elapsed: Duration, reason: Reason = "No permit") -> Stage {
+  :cancelled(Cancellation { reason, cancelled_at: Moment.epoch() + elapsed })
+}
+
+test "only the agency cancels an auction, at the time shown" {
+  (stage, elapsed) = each((Stage.open, 5m), (Stage.open, 1h), (Stage.closed, 1h))
+  expect can_move(stage, cancelled_after(elapsed), elapsed)
+  expect not can_move(stage, cancelled_after(elapsed), elapsed, user_id: "ann")
+  expect not can_move(stage, cancelled_after(elapsed), elapsed, user_id: "")
+  expect not can_move(stage, cancelled_after(elapsed - 1ms), elapsed)
+}
+
+test "published awards can't be cancelled" {
+  expect not can_move(:awarded([]), cancelled_after(1h), 1h)
+}
+
+test "a cancellation is final" {
+  other = each(
+    Stage.open,
+    Stage.closed,
+    Stage.awarded([]),
+    cancelled_after(1h),
+    cancelled_after(5m, "Second thoughts"),
+  )
+  expect not can_move(cancelled_after(5m), other, each(5m, 1h))
+}
+
+test "a cancelled auction's bids and bidders never change" {
+  var before = with_ann_admitted()
+  before.auctions.put("bank", Auction { terms: sample_terms(), stage: cancelled_after(0s) })
+  expect not is_allowed(before, "ann", state => seal_for_ann(edit state))
+  expect not is_allowed(before, "agency", state => {
+    state.bidders.put(("bank", "bo"), Bidder { name: "Bo" })
+  })
+
+  seal_for_ann(edit before)
+  expect not is_allowed(before, "ann", withdraw_for_ann)
 }
 
 fn can_award(before: State, developer: Str, offered: Offer) -> Bool {
