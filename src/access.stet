@@ -26,7 +26,7 @@ pub fn own_bid(state: State, caller: SignedIn<Text>, id: Str) -> SealedBid? {
 
 // Returns a closed auction's terms, and all of its bids in the order that they were sealed.
 pub fn open_bids(state: State, id: Str) -> (Terms, List<Bid>) {
-  claim state.auctions.row(id) is some(closed) and closed.stage is not :open
+  claim state.auctions.row(id) is some(closed) and closed.stage is :closed | :awarded(_)
   claim state.auctions.row(id)?.terms == result.0
   claim any keys: List<BidKey> {
     are_keys_in_order(keys, state, id)
@@ -40,6 +40,7 @@ pub fn open_bids(state: State, id: Str) -> (Terms, List<Bid>) {
 
   auction = state.auctions.get(id) else panic("an auction is never removed")
   if auction.stage is :open { panic("bids stay sealed until closing") }
+  if auction.stage is :cancelled(_) { panic("a cancelled auction's bids stay sealed") }
 
   bids = keys_in_order(state, id).map(key => {
     bidder = state.bidders.get(key) else panic("only an admitted developer has a bid")

@@ -13,7 +13,7 @@ import ./pricing { Award, Bid }
 import ./state { Auction, State, database }
 import ./terms { Terms }
 
-// Each job holds the id of a closed auction.
+// Each job holds the id of a closed auction, which may be cancelled before or during its search.
 data Decisions {}
 Decisions is jobs.Queue { name = "decisions" }
 
@@ -49,16 +49,24 @@ fn Decision.new(terms: Terms, bids: [Bid]) -> Decision {
   Decision { terms, bids, awards: layouts.decide(terms, bids) }
 }
 
-fn decide(job: jobs.Job<Text>) -> Decision {
-  (terms, bids) = access.open_bids(database.state(), job.value)
+// Returns none if the auction has been cancelled, since its bids then stay sealed.
+fn bids_to_decide(state: State, id: Str) -> (Terms, List<Bid>)? {
+  if state.auctions.get(id)?.stage is some(:cancelled(_)) { return none }
+  access.open_bids(state, id)
+}
+
+fn decide(job: jobs.Job<Text>) -> Decision? {
+  (terms, bids) = try bids_to_decide(database.state(), job.value)
   cores.compute(() => Decision(terms, bids))
     else fail error.unavailable("the search was interrupted")
 }
 
-fn publish(edit state: State, edit _tx: Tx, id: Text, decision: Decision) {
+fn publish(edit state: State, edit _tx: Tx, id: Text, decided: Decision?) {
   auction = state.auctions.get(id) else panic("an auction is never removed")
+  if auction.stage is :cancelled(_) { return }
   if auction.stage is not :closed { panic("a job's result is saved once") }
 
+  decision = decided else panic("a cancellation is final")
   (terms, bids) = access.open_bids(state, id)
   if terms != decision.terms or bids != decision.bids { panic("closing fixes the terms and bids") }
 
