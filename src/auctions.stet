@@ -1,14 +1,16 @@
-// The routes that announce auctions and show them to the public.
+// The routes that announce auctions, cancel them and show them to the public.
 import error
 import json { Json }
 import server/http { Anyone, Created, Reply, Request, Response, Staff }
+import server/saved_state { Tx }
 import server/verbs { Verbs }
-import ./state { Auction, Cancellation, State, database }
+import ./state { Auction, Cancellation, Reason, State, database }
 import ./terms { Terms }
 import ./wind { Shadow }
 
 pub fn add_routes(edit router: http.Router<Text>) {
   router.write("POST /auctions", announce)
+  router.write("POST /auctions/:id/cancel", cancel)
   router.read("GET /auctions", list)
   router.read("GET /auctions/:id", show)
 }
@@ -49,6 +51,31 @@ fn announce(agency: Staff<Text>, request: Request, terms: Terms) -> Response {
     state.auctions.insert(id, auction)
     Created(describe(id, auction, tx.now)).respond()
   })
+}
+
+data CancelRequest is Json { reason: Reason }
+
+fn cancel(
+  agency: Staff<Text>,
+  request: Request,
+  id: Str,
+  body: http.Later<CancelRequest>,
+) -> Response {
+  database.write(request, agency, (state, tx) => {
+    _ = error.found(state.auctions.get(id))  // This comes before a bad reason's 400.
+    save_cancellation(edit state, tx, id, body.read().reason)
+    http.json_of(200, details(state, id, tx.now))
+  })
+}
+
+fn save_cancellation(edit state: State, tx: Tx, id: Str, reason: Reason) {
+  auction = state.uncancelled_auction(id)
+  if auction.stage is :awarded(_) {
+    fail error.conflict("this auction's awards are published, and never change", code: "awarded")
+  }
+
+  cancellation = Cancellation { reason, cancelled_at: tx.now }
+  state.auctions.put(id, Auction { ..auction, stage: :cancelled(cancellation) })
 }
 
 fn show(_: Anyone, request: Request, id: Str) -> AuctionResponse {

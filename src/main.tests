@@ -314,6 +314,11 @@ test "setting the clock back doesn't reopen an auction" with scenarios {
   })
 }
 
+// two_worlds only tries a write that it has seen work, and an awarded auction can't be cancelled.
+fn cancel_another_auction(agency: TestClient) {
+  expect cancel(agency, announce(agency, outer_bank.replace("T10:00", "T12:00"))).status() == 200
+}
+
 test "a losing bid stays secret after the awards" with scenarios {
   two_worlds.run(with_server, worlds => {
     agency = log_in("agency")
@@ -329,6 +334,7 @@ test "a losing bid stays secret after the awards" with scenarios {
 
     wait(1h)
     expect winners(auction) == "west bo 200.00"
+    cancel_another_auction(agency)
   })
 }
 
@@ -355,6 +361,7 @@ test "a winner's other offers stay secret, whatever made them lose" with scenari
 
     wait(1h)
     expect winners(auction) == "west ann 100.00, middle bo 148.00"
+    cancel_another_auction(agency)
   })
 }
 
@@ -524,6 +531,7 @@ test "a winner's max_lost_percent is shown to nobody else" with scenarios {
 
     wait(1h)
     expect winners(auction) == "A breeze 100.00, C gale 290.00"
+    cancel_another_auction(agency)
   })
 }
 
@@ -545,6 +553,7 @@ test "a winner's max_plots and one_of are shown to nobody else" with scenarios {
 
     wait(1h)
     expect winners(auction) == "A breeze 250.00, B gale 190.00, C gale 100.00"
+    cancel_another_auction(agency)
   })
 }
 
@@ -647,6 +656,195 @@ test "whatever fails during closing, the same awards are published" with scenari
   })
 }
 
+fn cancel(client: TestClient, auction: Str, reason: Str = shipping_lane) -> Reply {
+  client.post("{auction}/cancel", json.object().put("reason", reason).finish())
+}
+
+const shipping_lane = "Plot C is in a shipping lane"
+
+// The README's first bid.
+const gale_offers: List<Offer> = [offer("A", 200, 20), offer("B", 80, 10), offer("C", 200, 20)]
+
+// Announces the README's auction, in which gale bids. Returns the agency, gale and its path.
+fn auction_with_a_bid() -> (TestClient, TestClient, Text) {
+  agency = log_in("agency")
+  auction = announce(agency, readme_terms)
+  gale = admit(agency, auction, "gale")
+  expect bid(gale, auction, gale_offers).status() == 204
+  (agency, gale, auction)
+}
+
+fn is_conflict(reply: Reply, code: Str) -> Bool {
+  reply.status() == 409 and reply.text_at("error") == code
+}
+
+test "the agency cancels an auction in public, whether or not anyone has bid" with scenarios {
+  has_bid = each(true, false)
+  with_server(() => {
+    agency = log_in("agency")
+    auction = announce(agency, readme_terms)
+    gale = admit(agency, auction, "gale")
+    if has_bid { expect bid(gale, auction, gale_offers).status() == 204 }
+    expect not anonymous().get(auction).contains("cancellation")
+
+    wait(5m)
+    sent_at = Clock.now()
+    reply = cancel(agency, auction)
+    expect reply.status() == 200 and reply.text_at("status") == "cancelled"
+    expect reply.text_at("cancellation.reason") == shipping_lane
+    expect time.parse(reply.text_at("cancellation.cancelled_at")) is some(cancelled_at)
+      and sent_at.ms() <= cancelled_at.ms() <= Clock.now().ms()
+    expect anonymous().get(auction).body == reply.body
+    expect anonymous().get("/auctions").text_at("auctions.0.status") == "cancelled"
+  })
+}
+
+test "a cancelled auction takes no bid or bidder, but still shows those that it had"
+    with scenarios {
+  with_server(() => {
+    (agency, gale, auction) = auction_with_a_bid()
+    _ = sign_up("breeze")
+    sealed = gale.get("{auction}/bid").body
+    expect cancel(agency, auction).status() == 200
+    for pause in [0s, 2h] {
+      wait(pause)
+      expect is_conflict(bid(gale, auction, [offer("A", 300, 0)]), "cancelled")
+      expect is_conflict(gale.delete("{auction}/bid"), "cancelled")
+      expect is_conflict(agency.put("{auction}/bidders/breeze", ""), "cancelled")
+      expect is_conflict(agency.put("{auction}/bidders/gale", ""), "cancelled")
+      expect is_conflict(anonymous().get("{auction}/awards"), "cancelled")
+      expect gale.get("{auction}/bid").body == sealed
+      expect agency.get("{auction}/bidders").json_at("bidders") == `["gale"]`
+    }
+  })
+}
+
+test "a cancellation keeps its first reason and time, even after a restart" with scenarios {
+  with_server(() => {
+    (agency, _, auction) = auction_with_a_bid()
+    first = cancel(agency, auction).body
+    wait(1m)
+    expect is_conflict(cancel(agency, auction, "Second thoughts"), "cancelled")
+    expect anonymous().get(auction).body == first
+
+    scenarios.power_loss()
+    scenarios.start([])
+    expect anonymous().get(auction).body == first
+  })
+}
+
+test "a cancelled auction awards nothing, and one that closes with it is unaffected"
+    with scenarios {
+  with_server(() => {
+    (agency, gale) = (log_in("agency"), sign_up("gale"))
+    terms = readme_terms.replace("2027-03-01T10:00:00Z", time.format(Clock.now() + 10s))
+    (first, second) = (announce(agency, terms), announce(agency, terms))
+    for auction in [first, second] {
+      expect agency.put("{auction}/bidders/gale", "").status() == 204
+      expect bid(gale, auction, gale_offers).status() == 204
+    }
+
+    expect cancel(agency, first).status() == 200
+    wait(11s)
+    expect anonymous().get(first).text_at("status") == "cancelled"
+    expect is_conflict(anonymous().get("{first}/awards"), "cancelled")
+    expect winners(second) == "A gale 200.00, C gale 180.00"
+    expect not anonymous().get(second).contains("cancellation")
+  })
+}
+
+test "a request to cancel takes the agency, a known auction and a good reason" with scenarios {
+  with_server(() => {
+    agency = log_in("agency")
+    auction = announce(agency, readme_terms)
+    gale = admit(agency, auction, "gale")
+    expect cancel(anonymous(), auction).status() == 401
+    expect cancel(gale, auction).status() == 403
+    for body in ["", `{}`, `{"reason": null}`, `{"reason": 5}`] {
+      expect agency.post("{auction}/cancel", body).status() == 400
+    }
+
+    for reason in [
+      "",
+      "   ",
+      "\t\r\n",
+      "\u{a0}\u{3000}",
+      "\u{200b}",
+      "a".repeat(501),
+      "ø".repeat(251),
+    ] {
+      expect cancel(agency, auction, reason).status() == 400
+    }
+
+    expect cancel(agency, "/auctions/unknown").status() == 404
+    expect anonymous().get(auction).text_at("status") == "open"
+    expect bid(gale, auction, gale_offers).status() == 204
+    expect cancel(agency, auction, "a".repeat(500)).status() == 200
+  })
+}
+
+test "a request to cancel gets the first refusal that applies" with scenarios {
+  with_server(() => {
+    (agency, gale, auction) = auction_with_a_bid()
+    expect cancel(agency, auction).status() == 200
+    expect cancel(anonymous(), "/auctions/unknown", "").status() == 401
+    expect cancel(gale, "/auctions/unknown", "").status() == 403
+    expect cancel(agency, "/auctions/unknown", "").status() == 404
+    expect cancel(agency, auction, "").status() == 400
+  })
+}
+
+test "a reason is shown as it was sent" with scenarios {
+  reason = each("x", "  <b>\"No\" permit</b>\n", "ø".repeat(250))
+  with_server(() => {
+    agency = log_in("agency")
+    auction = announce(agency)
+    expect cancel(agency, auction, reason).status() == 200
+    expect anonymous().get(auction).text_at("cancellation.reason") == reason
+  })
+}
+
+test "nothing carries over from a cancelled auction to a new one" with scenarios {
+  with_server(() => {
+    (agency, gale, cancelled) = auction_with_a_bid()
+    expect cancel(agency, cancelled).status() == 200
+    auction = announce(agency, readme_terms)
+    expect auction != cancelled and anonymous().get(auction).text_at("status") == "open"
+    expect agency.get("{auction}/bidders").json_at("bidders") == "[]"
+    expect gale.get("{auction}/bid").status() == 404
+    refusal = bid(gale, auction, gale_offers)
+    expect refusal.status() == 403 and refusal.text_at("error") == "not_admitted"
+  })
+}
+
+test "an auction can't be cancelled once its awards are published" with scenarios {
+  with_server(() => {
+    (agency, _, auction) = auction_with_a_bid()
+    wait(1h)
+    (shown, awarded) = (anonymous().get(auction).body, anonymous().get("{auction}/awards").body)
+    refusal = cancel(agency, auction)
+    expect is_conflict(refusal, "awarded") and refusal.text_at("message").contains("published")
+    expect anonymous().get(auction).body == shown
+    expect anonymous().get("{auction}/awards").body == awarded
+  })
+}
+
+test "a bid stays secret when its auction is cancelled" with scenarios {
+  two_worlds.run(with_server, worlds => {
+    agency = log_in("agency")
+    auction = announce(agency, readme_terms)
+    (gale, breeze) = (admit(agency, auction, "gale"), admit(agency, auction, "breeze"))
+    _ = worlds.secretly(owner: gale, outsiders: [breeze, agency, anonymous()], () => {
+      bid(gale, auction, gale_offers)
+    })
+
+    _ = bid(breeze, auction, gale_offers)
+    _ = breeze.delete("{auction}/bid")
+    expect cancel(agency, auction).status() == 200
+    wait(1h)
+  })
+}
+
 // The tests below find each route by themselves, starting from this developer.
 fn set_up_developer(name: Str) -> Customer {
   agency = log_in("agency")
@@ -664,7 +862,7 @@ fn set_up_developer(name: Str) -> Customer {
   Customer {
     people: [developer],
     staff: [agency],
-    staff_only: ["POST /auctions", "/auctions/:id/bidders/*"],
+    staff_only: ["POST /auctions", "POST /auctions/:id/cancel", "/auctions/:id/bidders/*"],
   }
 }
 
