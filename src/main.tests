@@ -845,6 +845,76 @@ test "a bid stays secret when its auction is cancelled" with scenarios {
   })
 }
 
+test "of two cancellations that race with a bid, one is saved, and the bid only if it's accepted"
+    with scenarios {
+  with_server(() => {
+    agency = log_in("agency")
+    auction = announce(agency, readme_terms)
+    gale = admit(agency, auction, "gale")
+    replies = simulate(only: [], () => tasks.map_index(3, at => {
+      if at == 2 { bid(gale, auction, gale_offers) } else { cancel(agency, auction, "Reason {at}") }
+    }))
+
+    saved = if replies[0].status() == 200 { 0 } else { 1 }
+    expect anonymous().get(auction).body == replies[saved].body
+    expect is_conflict(replies[1 - saved], "cancelled")
+    if gale.get("{auction}/bid").status() == 200 {
+      expect replies[2].status() == 204
+    } else {
+      expect is_conflict(replies[2], "cancelled")
+    }
+  })
+}
+
+fn is_deciding() -> Bool { not scenarios.stored_rows("kit_jobs").is_empty() }
+
+// Returns as soon as the auction's closing is saved, or a second after it's due.
+fn wait_for_closing(auction: Str) {
+  wait(time_to_closing(auction) - 1s)
+  for _ in 0..2_000 {
+    if is_deciding() { return }
+    wait(1ms)
+  }
+}
+
+test "an auction can be cancelled while it's being decided, and its job then ends" with scenarios {
+  with_server(() => {
+    (agency, _, auction) = auction_with_a_bid()
+    wait_for_closing(auction)
+    expect is_deciding()
+    reply = cancel(agency, auction)
+    expect reply.status() == 200
+
+    wait(1s)
+    expect not is_deciding() and anonymous().get(auction).body == reply.body
+    expect is_conflict(anonymous().get("{auction}/awards"), "cancelled")
+  })
+}
+
+test "whatever fails, a cancellation that races with the awards ends with just one of them"
+    with scenarios {
+  with_server(() => {
+    (agency, _, auction) = auction_with_a_bid()
+    wait_for_closing(auction)
+    reply = simulate(() => {
+      sent = cancel(agency, auction)
+      wait(1s)
+      sent
+    })
+
+    wait(15m)
+    expect not is_deciding()
+    shown = anonymous().get(auction)
+    if reply.end is :status(200) { expect shown.body == reply.body }
+    if shown.text_at("status") == "cancelled" {
+      expect reply.end is not :status(409)
+      expect is_conflict(anonymous().get("{auction}/awards"), "cancelled")
+    } else {
+      expect winners(auction) == "A gale 200.00, C gale 180.00"
+    }
+  })
+}
+
 // The tests below find each route by themselves, starting from this developer.
 fn set_up_developer(name: Str) -> Customer {
   agency = log_in("agency")
