@@ -69,6 +69,19 @@ fn cancel(
 }
 
 fn save_cancellation(edit state: State, tx: Tx, id: Str, reason: Reason) {
+  // An auction can be cancelled exactly if it's neither awarded nor cancelled already.
+  claim succeeds == ((old state).auctions.row(id)?.stage is some(:open) | some(:closed))
+
+  // The reason is saved as it was sent, and no other auction, bidder or bid changes.
+  claim if succeeds {
+    state.auctions.row(id)?.stage is some(:cancelled(saved))
+      and saved.reason == reason
+      and saved.cancelled_at == tx.now
+  }
+
+  claim state.auctions.differs_only_at((old state).auctions, id)
+  claim identical(state.bidders, (old state).bidders) and identical(state.bids, (old state).bids)
+
   auction = state.uncancelled_auction(id)
   if auction.stage is :awarded(_) {
     fail error.conflict("this auction's awards are published, and never change", code: "awarded")
@@ -84,6 +97,13 @@ fn show(_: Anyone, request: Request, id: Str) -> AuctionResponse {
 }
 
 pub fn details(state: State, id: Str, now: Moment) -> AuctionResponse {
+  // A cancelled auction is shown as that, with its saved reason and time, and no other is.
+  claim if state.auctions.row(id)?.stage is some(:cancelled(saved)) {
+    succeeds and result.status is :cancelled and result.cancellation == saved
+  } else if succeeds {
+    result.status is not :cancelled and result.cancellation is none
+  }
+
   describe(id, error.found(state.auctions.get(id)), now)
 }
 
