@@ -78,6 +78,31 @@ guess at them from who wins what.
 Data from before conditions still opens. But once any bid is sealed in it, an older release won't
 start on it unless it's told to drop the conditions.
 
+## Cancelling
+
+The agency can call off an auction until its awards are published. In the example above, send this
+before the `sleep`:
+
+```sh
+curl -s $url/auctions/$id/cancel --oauth2-bearer $agency \
+  --json '{"reason": "Plot C is in a shipping lane"}'
+```
+
+The reason has 1 to 500 bytes, and isn't all white space. The reply is the auction as anyone now
+sees it, with the `status` `cancelled` and this field, which never changes:
+
+    "cancellation": {"reason": "Plot C is in a shipping lane", "cancelled_at": "2027-03-01T09:05:00.112Z"}
+
+It stays in the list, and awards no plot. Sealing or withdrawing a bid, admitting a developer, asking
+for the awards and cancelling again all get 409 `cancelled`. A developer can still read back its own
+bid, and the agency can still list who was admitted. To try again, announce a new auction. Nothing
+carries over to it.
+
+Published awards never change, so cancelling an auction that has them gets 409 `awarded`.
+
+Data from before cancelling still opens. But once an auction is cancelled in it, an older release
+won't start on it.
+
 ## Routes
 
 | Route | Who | What it does |
@@ -86,12 +111,13 @@ start on it unless it's told to drop the conditions.
 | `POST /logout` | signed in | Ends that token's session |
 | `POST /auctions` | agency | Announces an auction |
 | `GET /auctions` | anyone | Lists auctions, newest first, `?limit=50` at a time. Pass a page's `next` as `from` |
-| `GET /auctions/:id` | anyone | Shows the `terms`, the `status` (open, closed or awarded), and in `shadows` what each farm would take from each plot |
+| `GET /auctions/:id` | anyone | Shows the `terms`, the `status` (open, closed, awarded or cancelled), any `cancellation`, and in `shadows` what each farm would take from each plot |
+| `POST /auctions/:id/cancel` | agency | Cancels an auction with a `reason`, until its awards are published |
 | `PUT /auctions/:id/bidders/:name` | agency | Admits a developer, before closing |
 | `GET /auctions/:id/bidders` | agency | Lists who is admitted |
 | `PUT`, `DELETE /auctions/:id/bid` | admitted developer | Seals, replaces or withdraws its bid, before closing |
 | `GET /auctions/:id/bid` | developer | Shows its own bid, with its conditions |
-| `GET /auctions/:id/awards` | anyone | Shows the awards and the empty plots, or 409 until they're published |
+| `GET /auctions/:id/awards` | anyone | Shows the awards and the empty plots, or 409 until they're published, or if it's cancelled |
 | `GET /healthz` | anyone | Says that the server is up |
 
 Anyone can sign up under any free name, even an email address, and nothing checks that it's theirs.
@@ -148,14 +174,23 @@ unless the wind sometimes blows from its side of the plot.
 - Only the agency announces an auction or admits a bidder, and an admission never changes.
 - Only its developer changes a bid, and only after admission and before closing.
 - An auction never closes early by the server's clock, and never reopens once its closing is saved.
-- Its saved terms and awards never change. `explanation`, `shadows` and `buffer_for` are worked out
-  when they're read, so a new version can change those.
+- Only the agency cancels an auction, and the saved time is that of the change, by the server's clock.
+- A cancellation is final, and its reason and time never change. From then on, no bid or admission
+  in that auction changes, and it's never awarded.
+- An auction's saved terms and awards never change. `explanation`, `shadows` and `buffer_for` are
+  worked out when they're read, so a new version can change those.
 - A stored bid is only read for its own developer, or to decide and check a closed auction's awards.
+  That the auction has closed, and isn't cancelled, is checked each time that its bids are opened.
 
-**Proved of the functions that the handlers call** (src/bids.stet, src/awards.stet,
-src/privacy.stet). That each handler passes on its inputs, and sends that reply, is only tested.
+**Proved of the functions that the handlers call** (src/auctions.stet, src/bids.stet,
+src/awards.stet, src/privacy.stet). That each handler passes on its inputs, and sends that reply, is
+only tested.
 - A well-formed bid is accepted exactly if it's in time, from an admitted developer, and for plots on
-  the map. Its offers and conditions are saved as they were sent.
+  the map of an auction that isn't cancelled. Its offers and conditions are saved as they were sent.
+- A cancellation with a good reason is accepted exactly if the auction exists, and is neither awarded
+  nor cancelled. The reason is saved as it was sent, and no other auction, bid or admission changes.
+- `GET /auctions/:id` shows an auction as cancelled exactly if it is, with the saved reason and time.
+  Asking for a cancelled auction's awards is refused.
 - The published winners, figures, revenue and empty plots are those of the saved awards.
 - Adding, changing or removing a stored bid, or its conditions, changes no reply or refusal that
   anyone else gets from the five GET routes under /auctions.
@@ -171,6 +206,9 @@ src/privacy.stet). That each handler passes on its inputs, and sends that reply,
   plain model. Three of 16 plots and 100 bidders have known answers. One has a buffer, a reserve and
   a limit that bind, and ties. Another is full of conditions, and has to take under ten seconds.
 - That a malformed condition is refused, with a message that says why.
+- Which status and error each refusal has, that a bad reason is refused, and that the list shows an
+  auction as cancelled.
+- That the job which decides an auction ends if that auction is cancelled meanwhile.
 - That a later bid is stored as the later one, and an admitted developer under its own name.
 - That a developer can be admitted, and can read back its bid and conditions, or withdraw them.
 - That an auction's terms are saved and shown as they were sent.
