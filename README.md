@@ -148,19 +148,24 @@ at most a trillion.
 
 ## What's proved, and what's tested
 
-The proofs trust the library's store, sign-in and JSON. They cover calls that return, so they don't
-say that awards are ever published.
+All of the proofs have these limits:
+- They trust the library's store, sign-in and JSON, and times are by the server's clock.
+- "The agency" is any account with the agency's role. That signing up doesn't give that role is only
+  tested.
+- "A developer" is one account, so a firm that gets two admitted has two plot limits.
+- They don't cover what the server's files and log give away, or how long anything takes. The wait
+  for the awards does hint at how many developers bid.
 
-**Proved of the awards that any route or job saves,** against the auction's stored terms and all of
-its stored bids (src/fairness.stet, src/state.stet, src/access.stet):
+**Proved of any awards that are saved,** given the auction's stored terms and all of its stored
+bids (src/fairness.stet, src/state.stet, src/access.stet):
 - Each winner pays its own offer for that plot, less its stated discount for each whole step of wind
   that's lost to the awarded farms.
 - No price is below the reserve, or above the offer.
 - No developer receives more plots than the limit, and no plot is awarded twice.
 - No developer receives more plots than its `max_plots`, two from one of its `one_of` groups, or a
   plot whose `lost_percent` is above its offer's `max_lost_percent`.
-- No other awards that keep those rules and conditions would raise more, and ties go as described
-  above.
+- No other awards that keep those rules and conditions would raise more. Ties go as described above,
+  by the bids' stored order. That this is the order in which they were sealed is only tested.
 - An award's `upwind` names just the awarded farms that take wind from it, with the right amounts.
   They add up to its `lost_percent`, to at most 100%, and that gives its steps.
 
@@ -173,18 +178,19 @@ unless the wind sometimes blows from its side of the plot.
 **Proved of every route and job** (src/state.stet, src/main.stet):
 - Only the agency announces an auction or admits a bidder, and an admission never changes.
 - Only its developer changes a bid, and only after admission and before closing.
-- An auction never closes early by the server's clock, and never reopens once its closing is saved.
-- Only the agency cancels an auction, and the saved time is that of the change, by the server's clock.
+- An auction never closes early, and never reopens once its closing is saved.
+- Only the agency cancels an auction, and the saved time is when it did so.
 - A cancellation is final, and its reason and time never change. From then on, no bid or admission
   in that auction changes, and it's never awarded.
 - An auction's saved terms and awards never change. `explanation`, `shadows` and `buffer_for` are
   worked out when they're read, so a new version can change those.
 - A stored bid is only read for its own developer, or to decide and check a closed auction's awards.
-  That the auction has closed, and isn't cancelled, is checked each time that its bids are opened.
+  Each time that the bids are opened, the server checks that the auction has closed and isn't
+  cancelled.
 
-**Proved of the functions that the handlers call** (src/auctions.stet, src/bids.stet,
-src/awards.stet, src/privacy.stet). That each handler passes on its inputs, and sends that reply, is
-only tested.
+**Proved of the function behind each of these requests** (src/auctions.stet, src/bids.stet,
+src/awards.stet, src/privacy.stet). That the route hands it the request unchanged, and sends back its
+answer, is only tested.
 - A well-formed bid is accepted exactly if it's in time, from an admitted developer, and for plots on
   the map of an auction that isn't cancelled. Its offers and conditions are saved as they were sent.
 - A cancellation with a good reason is accepted exactly if the auction exists, and is neither awarded
@@ -192,25 +198,24 @@ only tested.
 - `GET /auctions/:id` shows an auction as cancelled exactly if it is, with the saved reason and time.
   Asking for a cancelled auction's awards is refused.
 - The published winners, figures, revenue and empty plots are those of the saved awards.
-- Adding, changing or removing a stored bid, or its conditions, changes no reply or refusal that
-  anyone else gets from the five GET routes under /auctions.
-- Those routes also show the awards, which hold nothing of an offer that lost or of a condition,
-  even a winner's. If the same developers bid in the same order, and two sets of bids differ only in
-  offers that lose, and in conditions that both outcomes keep, their awards are equal. Anyone can
-  still infer that no other outcome was both allowed and better. Nothing is proved about how long a
-  reply or a decision takes.
+- Apart from the awards, the five GET routes under /auctions show nothing of anyone else's bid or
+  conditions, not even that there is a bid.
+- The awards show no losing offer and no condition, even a winner's. If the same developers bid in
+  the same order, changing those leaves the awards just as they were, unless it changes who wins
+  what. So others can still guess at them from who wins what.
 
 **Only tested:**
-- That the search ends without a panic, and that its awards are published, even through crashes and
-  races. Generated auctions of up to 10 plots, with and without conditions, are compared with a
-  plain model. Three of 16 plots and 100 bidders have known answers. One has a buffer, a reserve and
-  a limit that bind, and ties. Another is full of conditions, and has to take under ten seconds.
+- That an auction is ever decided and its awards published, even through crashes and races. Generated
+  auctions of up to 10 plots, with and without conditions, are compared with a plain model. Three
+  auctions of 16 plots and 100 bidders are compared with known answers. One has a buffer and ties,
+  and both the reserve and the plot limit change its awards. Another is full of conditions, and has
+  to take under ten seconds.
 - That a malformed condition is refused, with a message that says why.
 - Which status and error each refusal has, that a bad reason is refused, and that the list shows an
   auction as cancelled.
 - That the job which decides an auction ends if that auction is cancelled meanwhile.
-- That a later bid is stored as the later one, and an admitted developer under its own name.
-- That a developer can be admitted, and can read back its bid and conditions, or withdraw them.
+- That an admitted developer is stored under its own name, which is the one that its awards show.
+- That a developer can be admitted, and can read back or withdraw its bid, with its conditions.
 - That an auction's terms are saved and shown as they were sent.
 - The wording of each `explanation`, and the lists in `shadows` and `buffer_for`.
 - That no reply to a write gives away someone else's bid.
