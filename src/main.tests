@@ -915,6 +915,87 @@ test "whatever fails, a cancellation that races with the awards ends with just o
   })
 }
 
+fn try_login(name: Str, password: Str) -> Reply {
+  anonymous().post("/login", json.object().put("name", name).put("password", password).finish())
+}
+
+fn change_password(client: TestClient, from: Str, to: Str) -> Reply {
+  client.post("/password", json.object().put("old_password", from).put("new_password", to).finish())
+}
+
+// Any signed-in caller is told that there's no such bid.
+fn is_signed_in(client: TestClient) -> Bool {
+  status = client.get("/auctions/unknown/bid").status()
+  expect status == 404 or status == 401
+  status == 404
+}
+
+test "a refused change of password changes nothing" with scenarios {
+  with_server(() => {
+    (first, second) = (sign_up("gale"), log_in("gale"))
+    expect change_password(anonymous(), "gale password", "a new password").status() == 401
+    for weak in ["short", "password"] {
+      expect anonymous().post("/join", "name=bo&password={weak}", :form).status() == 400
+      expect change_password(first, "gale password", weak).status() == 400
+    }
+
+    expect first.post("/password", `{"new_password": "a new password"}`).status() == 400
+    expect change_password(first, "a wrong password", "a new password").status() == 403
+    expect is_signed_in(first) and is_signed_in(second)
+    expect try_login("gale", "a new password").status() == 401
+    expect try_login("gale", "gale password").status() == 200
+  })
+}
+
+test "a new password ends the old one and its tokens, and keeps the bid" with scenarios {
+  with_server(() => {
+    (_, first, auction) = auction_with_a_bid()
+    (second, breeze) = (log_in("gale"), sign_up("breeze"))
+    sealed = first.get("{auction}/bid").body
+    reply = change_password(first, "gale password", "a new password")
+    expect reply.status() == 200
+    gale = as_user("gale").with_login(reply)
+    for _ in 0..2 {
+      for earlier in [first, second] {
+        expect earlier.get("{auction}/bid").status() == 401
+        expect earlier.delete("{auction}/bid").status() == 401
+      }
+
+      expect try_login("gale", "gale password").status() == 401
+      login = try_login("gale", "a new password")
+      expect login.body.replace(login.text_at("token"), reply.text_at("token")) == reply.body
+      expect gale.get("{auction}/bid").body == sealed and is_signed_in(breeze)
+
+      scenarios.power_loss()
+      scenarios.start([])
+    }
+  })
+}
+
+test "only a start that creates an agency account shuts out the earlier one" with scenarios {
+  with_server(() => {
+    (leaked, gale, auction) = auction_with_a_bid()
+    reply = change_password(leaked, "agency password", "a new password")
+    expect reply.status() == 200
+    agency = as_user("agency").with_login(reply)
+    scenarios.start([])
+    expect try_login("agency", "agency password").status() == 401
+    expect try_login("agency", "a new password").status() == 200
+
+    scenarios.start(["AGENCY_NAME=gale"])
+    other = announce(agency, readme_terms)
+    expect gale.post("/auctions", readme_terms).status() == 403
+
+    for (name, target) in [("agency2", auction), ("agency", other)] {
+      scenarios.start(["AGENCY_NAME={name}"])
+      expect try_login("agency", "a new password").status() == 403
+      expect cancel(agency, target).status() == 401 and is_signed_in(gale)
+      successor = as_user("agency2").with_login(try_login("agency2", "agency password"))
+      expect cancel(successor, target).status() == 200
+    }
+  })
+}
+
 // The tests below find each route by themselves, starting from this developer.
 fn set_up_developer(name: Str) -> Customer {
   agency = log_in("agency")
