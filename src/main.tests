@@ -996,6 +996,123 @@ test "only a start that creates an agency account shuts out the earlier one" wit
   })
 }
 
+table AccountName | text: Str {
+  agency          | "agency"
+  second          | "agency2"
+  third           | "agency3"
+  gale            | "gale"
+}
+
+type AccountStep = log_in(AccountName) | change_password(AccountName) | start_as(AccountName)
+type AccountSteps = List<AccountStep> where it.size <= 8
+
+// What an account has been given. Only its last password and its `tokens` should work.
+data Keys {
+  passwords: List<Text>,
+  tokens: List<TestClient> = [],
+  ended_tokens: List<TestClient> = [],
+  is_shut_out: Bool = false,
+}
+
+fn Keys.password(self) -> Text { @passwords.last() else panic("an account has a password") }
+
+fn Keys.end_tokens(edit self) { @ended_tokens.append(replace(edit @tokens, [])) }
+
+fn take_step(edit keys: Map<Text, Keys>, step: AccountStep) {
+  match step {
+    :log_in(name) | :change_password(name) => {
+      edit own = keys.get(name.text) else return
+      if own.is_shut_out { return }
+      client = as_user(name.text).with_login(try_login(name.text, own.password()))
+      own.tokens.push(client)
+      if step is :log_in(_) { return }
+
+      password = "password number {own.passwords.size}"
+      reply = change_password(client, own.password(), password)
+      own.end_tokens()
+      own.passwords.push(password)
+      own.tokens.push(as_user(name.text).with_login(reply))
+    }
+    :start_as(name) => {
+      scenarios.start(["AGENCY_NAME={name.text}"])
+      if keys.has(name.text) { return }
+      for earlier in keys.keys().filter(other => other != "gale") {
+        edit shut_out = keys.get(earlier) else panic("that's a key")
+        shut_out.end_tokens()
+        shut_out.is_shut_out = true
+      }
+
+      keys[name.text] = Keys { passwords: ["agency password"] }
+    }
+  }
+}
+
+test "after any logins, new passwords and starts, just the latest passwords and tokens work" (
+  steps: AccountSteps,
+) with scenarios {
+  with_server(() => {
+    var keys = Map<Text, Keys>()
+    keys["agency"] = Keys { passwords: ["agency password"], tokens: [log_in("agency")] }
+    keys["gale"] = Keys { passwords: ["gale password"], tokens: [sign_up("gale")] }
+    for step in steps { take_step(edit keys, step) }
+
+    for name, own in keys {
+      expect own.tokens.all(is_signed_in) and not own.ended_tokens.any(is_signed_in)
+      for password in own.passwords {
+        expected = if password != own.password() {
+          401
+        } else if own.is_shut_out {
+          403
+        } else {
+          200
+        }
+
+        expect try_login(name, password).status() == expected
+      }
+    }
+  })
+}
+
+test "a thief who logs in or changes the password just as its owner does keeps no way in"
+    with scenarios {
+  with_server(() => {
+    (gale, thief) = (sign_up("gale"), log_in("gale"))
+    replies = simulate(only: [], () => tasks.map_index(3, at => match at {
+      0 => change_password(gale, "gale password", "password number 0")
+      1 => change_password(thief, "gale password", "password number 1")
+      else => try_login("gale", "gale password")
+    }))
+
+    expect replies[..2].count(reply => reply.status() == 200) == 1
+    expect not is_signed_in(gale) and not is_signed_in(thief)
+    for at, reply in replies {
+      is_saved = at < 2 and reply.status() == 200
+      expect (try_login("gale", "password number {at}").status() == 200) == is_saved
+      if reply.status() == 200 {
+        expect is_signed_in(as_user("gale").with_login(reply)) == is_saved
+      }
+    }
+  })
+}
+
+test "a thief's bid that's still arriving when the password is changed isn't sealed"
+    with scenarios {
+  with_server(() => {
+    (_, thief, auction) = auction_with_a_bid()
+    sealed = thief.get("{auction}/bid").body
+    (late, changed) = tasks.all(
+      () => bid(thief.with_slow_body(10s), auction, [offer("A", 900, 0)]),
+      () => {
+        wait(2s)
+        change_password(log_in("gale"), "gale password", "a new password")
+      },
+    )
+
+    expect late.status() == 401
+    expect as_user("gale").with_login(changed).get("{auction}/bid").body == sealed
+  })
+}
+
 // The tests below find each route by themselves, starting from this developer.
 fn set_up_developer(name: Str) -> Customer {
   agency = log_in("agency")
