@@ -25,6 +25,7 @@ The owner hasn't settled these. Each says what was decided for now.
 11. Only the agency can cancel an auction.
 12. A cancelled auction takes no more bids, and awards no plot.
 13. A cancellation is final, and its reason and time never change.
+14. Once my password is changed or my account is shut out, the old password and tokens can do nothing.
 
 ## Other rules
 - The best outcome is the one whose discounted prices add up to the most, and not the one with the
@@ -63,5 +64,6 @@ The owner hasn't settled these. Each says what was decided for now.
 - An account's name has at most 64 bytes and no slash, and its case doesn't matter.
 - Admitting a developer again changes nothing.
 - The agency's accounts can't bid.
-- An account can't be deleted or renamed, and there's no password reset. Changing `AGENCY_PASSWORD`
-  has no effect once that account exists, and a new `AGENCY_NAME` adds an account beside the old one.
+- An account can't be deleted or renamed, and there's no password reset.
+- A new password may be the same as the old one. That ends the earlier tokens, and nothing else.
+- A shut-out account is never let back in, and its name stays taken.

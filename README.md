@@ -13,10 +13,12 @@ raises the most, with each discount explained.
     stet build
     AGENCY_NAME=agency AGENCY_PASSWORD='a long password' tmp/main
 
-Those two settings create the agency's account. It listens on `HOST`:`PORT` (127.0.0.1:8080), and
-saves its data in the folder `DATA` (data). The files aren't encrypted, so whoever can read them can
-read the bids and their conditions, and the log shows who bid. **So the server has to be run by a
-host that's independent of the agency.**
+Those two settings create the agency's account. `AGENCY_PASSWORD` only sets an account's first
+password, so changing it later does nothing.
+
+The server listens on `HOST`:`PORT` (127.0.0.1:8080), and saves its data in the folder `DATA` (data).
+The files aren't encrypted, so whoever can read them can read the bids and their conditions, and the
+log shows who bid. **So the server has to be run by a host that's independent of the agency.**
 
 This runs an auction that closes in ten seconds:
 
@@ -103,12 +105,39 @@ Published awards never change, so cancelling an auction that has them gets 409 `
 Data from before cancelling still opens. But once an auction is cancelled in it, an older release
 won't start on it.
 
+## A leaked password
+
+Any account can change its password:
+
+```sh
+gale=$(curl -s $url/password --oauth2-bearer $gale \
+  --json '{"old_password": "another password", "new_password": "a better password"}' | field token)
+```
+
+The reply is a login's, with a new token. The old password and all earlier tokens stop working. The
+new password has the same rules as at sign-up: it has at least 8 characters, and isn't a well-known
+one. A wrong old password gets 403, and nothing changes.
+
+If a thief has changed the agency's password first, restart the server with a new name:
+
+    AGENCY_NAME=agency2 AGENCY_PASSWORD='another long password' tmp/main
+
+A start that creates an agency account shuts out every earlier one for good. Their tokens get 401,
+and logging in gets 403 `shut_out`. Any other start shuts out nobody, such as one whose name is
+taken, even by a developer, or whose password is refused. So check that the new account can log in,
+and that the reply has `"role": 1`.
+
+Neither cure undoes what a thief has already done, so a developer should read back its bid. There's
+no cure for a developer whose password a thief has changed first, though the agency can cancel the
+auction.
+
 ## Routes
 
 | Route | Who | What it does |
 |-|-|-|
 | `POST /join`, `POST /login` | anyone | Signs a developer up, or logs in, and returns a `token` |
 | `POST /logout` | signed in | Ends that token's session |
+| `POST /password` | signed in | Changes `old_password` to `new_password`, ends all earlier tokens, and returns a new `token` |
 | `POST /auctions` | agency | Announces an auction |
 | `GET /auctions` | anyone | Lists auctions, newest first, `?limit=50` at a time. Pass a page's `next` as `from` |
 | `GET /auctions/:id` | anyone | Shows the `terms`, the `status` (open, closed, awarded or cancelled), any `cancellation`, and in `shadows` what each farm would take from each plot |
@@ -210,6 +239,8 @@ answer, is only tested.
   auctions of 16 plots and 100 bidders are compared with known answers. One has a buffer and ties,
   and both the reserve and the plot limit change its awards. Another is full of conditions, and has
   to take under ten seconds.
+- That a new password ends the old one and its tokens, even in a race with a thief, and that just a
+  start that creates an agency account shuts out the earlier ones.
 - That a malformed condition is refused, with a message that says why.
 - Which status and error each refusal has, that a bad reason is refused, and that the list shows an
   auction as cancelled.

@@ -1,8 +1,28 @@
-// Signing up, logging in and logging out. An account can't be deleted, since its bids are binding.
+// Signing up, logging in and out, and ending a leaked password. An account can't be deleted, since
+// its bids are binding.
+import server/account
 import server/http { Anyone, NoLimit, Request, Response, SignedIn }
 import server/members
 import server/verbs { Verbs }
-import ./state { database }
+import ./state { agency_role, database }
+
+// A start that creates the agency's account shuts out its earlier ones, in the same change. That's
+// the cure if a thief has changed the password, and only the host can give it.
+pub fn add_agency_from_env() {
+  members.add_admin_from_env_with(
+    "AGENCY_NAME",
+    "AGENCY_PASSWORD",
+    database,
+    agency_role,
+    (draft, added) => {
+      for member in draft.tx.members.list().items {
+        if member.role >= agency_role and member.id != added.id {
+          members.disable(edit draft.tx, member.id, members.allowed_by_app(), database)
+        }
+      }
+    },
+  )
+}
 
 pub fn add_routes(edit router: http.Router<Text>) {
   router.write("POST /logout", log_out)
@@ -11,6 +31,7 @@ pub fn add_routes(edit router: http.Router<Text>) {
   router.with(members.slow, group => {
     group.write("POST /join", join)
     group.write("POST /login", log_in)
+    group.write("POST /password", change_password)
   })
 }
 
@@ -22,6 +43,20 @@ fn join(_: Anyone<NoLimit>, request: Request) -> Response {
 
 fn log_in(_: Anyone<NoLimit>, request: Request) -> Response {
   members.log_in_by_name(request, database)
+}
+
+// This ends all of the caller's sessions, and starts a new one.
+fn change_password(caller: SignedIn<Text>, request: Request) -> Response {
+  old_password = account.password_in(request, "old_password")
+  new_password = account.password_in(request, "new_password")
+  members.new_password(
+    request,
+    caller,
+    old_password,
+    new_password,
+    database,
+    (_, member) => member.to_response(),
+  )
 }
 
 fn log_out(caller: SignedIn<Text>, request: Request) -> Response {

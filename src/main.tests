@@ -25,6 +25,12 @@ fn log_in(name: Str) -> TestClient {
     .with_login(anonymous().post("/login", "name={name}&password={name}+password", :form))
 }
 
+// Tests that make up their own requests have to see this route work first.
+fn renew_password(client: TestClient) -> TestClient {
+  password = "{client.name} password"
+  as_user(client.name).with_login(change_password(client, password, password))
+}
+
 const outer_bank = `
   {
     "title": "Outer Bank", "closes_at": "2027-03-01T10:00:00Z",
@@ -177,7 +183,7 @@ test "a bid takes an admission, and one offer each for plots on the map" with sc
 
 test "nobody else can tell that Ann has bid, not even the agency" with scenarios {
   two_worlds.run(with_server, worlds => {
-    agency = log_in("agency")
+    agency = renew_password(log_in("agency"))
     auction = announce(agency)
     (ann, bo) = (admit(agency, auction, "ann"), admit(agency, auction, "bo"))
     _ = worlds.secretly(owner: ann, outsiders: [bo, agency, anonymous()], () => bid(ann, auction, [
@@ -188,7 +194,7 @@ test "nobody else can tell that Ann has bid, not even the agency" with scenarios
 
 test "no reply to another's write depends on Ann's bid" with scenarios {
   two_worlds.run(with_server, worlds => {
-    agency = log_in("agency")
+    agency = renew_password(log_in("agency"))
     auction = announce(agency)
     (ann, bo) = (admit(agency, auction, "ann"), admit(agency, auction, "bo"))
     _ = worlds.secretly(owner: ann, outsiders: [bo, agency], () => {
@@ -321,7 +327,7 @@ fn cancel_another_auction(agency: TestClient) {
 
 test "a losing bid stays secret after the awards" with scenarios {
   two_worlds.run(with_server, worlds => {
-    agency = log_in("agency")
+    agency = renew_password(log_in("agency"))
     auction = announce(agency)
     (ann, bo) = (admit(agency, auction, "ann"), admit(agency, auction, "bo"))
     _ = bid(bo, auction, [offer("west", 150, 5)])
@@ -346,7 +352,7 @@ test "a winner's other offers stay secret, whatever made them lose" with scenari
   )
   terms = outer_bank.replace(`"plot_limit": 2`, `"plot_limit": ` + limit)
   two_worlds.run(with_server, worlds => {
-    agency = log_in("agency")
+    agency = renew_password(log_in("agency"))
     auction = announce(agency, terms)
     (ann, bo) = (admit(agency, auction, "ann"), admit(agency, auction, "bo"))
     _ = worlds.secretly_either(
@@ -516,7 +522,7 @@ test "max_lost_percent counts the developer's own farms" with scenarios {
 
 test "a winner's max_lost_percent is shown to nobody else" with scenarios {
   two_worlds.run(with_server, worlds => {
-    agency = log_in("agency")
+    agency = renew_password(log_in("agency"))
     auction = announce(agency, readme_terms)
     (gale, breeze) = (admit(agency, auction, "gale"), admit(agency, auction, "breeze"))
     _ = worlds.secretly_either(
@@ -538,7 +544,7 @@ test "a winner's max_lost_percent is shown to nobody else" with scenarios {
 test "a winner's max_plots and one_of are shown to nobody else" with scenarios {
   conditions = each(`"max_plots": 2`, `"one_of": [["A", "B"]]`)
   two_worlds.run(with_server, worlds => {
-    agency = log_in("agency")
+    agency = renew_password(log_in("agency"))
     auction = announce(agency, readme_terms)
     (gale, breeze) = (admit(agency, auction, "gale"), admit(agency, auction, "breeze"))
     _ = worlds.secretly_either(
@@ -831,7 +837,7 @@ test "an auction can't be cancelled once its awards are published" with scenario
 
 test "a bid stays secret when its auction is cancelled" with scenarios {
   two_worlds.run(with_server, worlds => {
-    agency = log_in("agency")
+    agency = renew_password(log_in("agency"))
     auction = announce(agency, readme_terms)
     (gale, breeze) = (admit(agency, auction, "gale"), admit(agency, auction, "breeze"))
     _ = worlds.secretly(owner: gale, outsiders: [breeze, agency, anonymous()], () => {
@@ -1099,6 +1105,7 @@ test "a thief's bid that's still arriving when the password is changed isn't sea
     with scenarios {
   with_server(() => {
     (_, thief, auction) = auction_with_a_bid()
+    expect bid(thief.with_slow_body(10s), auction, [offer("A", 300, 0)]).status() == 204
     sealed = thief.get("{auction}/bid").body
     (late, changed) = tasks.all(
       () => bid(thief.with_slow_body(10s), auction, [offer("A", 900, 0)]),
@@ -1108,8 +1115,28 @@ test "a thief's bid that's still arriving when the password is changed isn't sea
       },
     )
 
-    expect late.status() == 401
+    // The library tells a request whose session has ended meanwhile to try again.
+    expect late.status() == 503 and bid(thief, auction, [offer("A", 900, 0)]).status() == 401
     expect as_user("gale").with_login(changed).get("{auction}/bid").body == sealed
+  })
+}
+
+test "a start whose password is refused shuts out nobody" with scenarios {
+  with_server(() => {
+    agency = log_in("agency")
+    scenarios.start(["AGENCY_NAME=agency2", "AGENCY_PASSWORD=short"])
+    expect try_login("agency2", "short").status() == 401
+    expect agency.post("/auctions", readme_terms).status() == 201
+  })
+}
+
+test "whatever fails as a new agency account is created, just one of the two can act"
+    with scenarios {
+  with_server(() => {
+    agency = log_in("agency")
+    simulate(() => scenarios.start(["AGENCY_NAME=agency2"]))
+    scenarios.start(["AGENCY_NAME=agency"])
+    expect is_signed_in(agency) == (try_login("agency2", "agency password").status() != 200)
   })
 }
 
@@ -1118,7 +1145,7 @@ fn set_up_developer(name: Str) -> Customer {
   agency = log_in("agency")
   fourth_plot = `"plots": [{"name": "north", "east": 0, "north": 1000},`
   auction = announce(agency, outer_bank.replace(`"plots": [`, fourth_plot))
-  developer = admit(agency, auction, name)
+  developer = renew_password(admit(agency, auction, name))
   offers: List<Offer> = [
     offer("west", 100, 5),
     offer("middle", 80, 10, max_lost_percent: 12),
