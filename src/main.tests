@@ -1140,6 +1140,81 @@ test "whatever fails as a new agency account is created, just one of the two can
   })
 }
 
+const closing_time = "2027-03-01T10:00:00Z"
+
+// Waits until this long after the sample auctions' closing time.
+fn wait_until(after_closing: Duration) {
+  wait((time.parse(closing_time) else panic("that's a time")) + after_closing - Clock.now())
+}
+
+// The server is down from a minute before closing until this long after it.
+fn be_down_until(after_closing: Duration) {
+  wait_until(-1m)
+  scenarios.kill()
+  wait_until(after_closing)
+  scenarios.start([])
+  wait(1s)
+}
+
+fn held_until(auction: Str) -> Moment? {
+  shown = anonymous().get(auction)
+  if not shown.contains("held_until") { return none }
+  time.parse(shown.text_at("held_until")) else panic("that's a time")
+}
+
+// Announces the README's auction, in which gale bids 200 for A and breeze is admitted.
+fn announce_to_both(agency: TestClient, gale: TestClient) -> Text {
+  auction = announce(agency, readme_terms)
+  for name in ["gale", "breeze"] {
+    expect agency.put("{auction}/bidders/{name}", "").status() == 204
+  }
+
+  expect bid(gale, auction, [offer("A", 200, 0)]).status() == 204
+  auction
+}
+
+test "an outage across closing holds the awards for a day, in which the agency can cancel"
+    with scenarios {
+  with_server(() => {
+    (agency, gale, breeze) = (log_in("agency"), sign_up("gale"), sign_up("breeze"))
+    (first, second) = (announce_to_both(agency, gale), announce_to_both(agency, gale))
+    be_down_until(5m)
+    for auction in [first, second] {
+      expect anonymous().get(auction).text_at("status") == "closed"
+      expect anonymous().get(auction).text_at("held_until").starts_with("2027-03-02T10:05:00")
+      expect is_conflict(anonymous().get("{auction}/awards"), "not_awarded")
+      expect is_conflict(bid(breeze, auction, [offer("A", 900, 0)]), "closed")
+      expect is_conflict(gale.delete("{auction}/bid"), "closed")
+    }
+
+    expect anonymous().get("/auctions").text_at("auctions.0.status") == "closed"
+    ends = [first, second].map(auction => held_until(auction))
+    wait_until(1h)
+    scenarios.start([])
+    wait(1s)
+    expect [first, second].map(auction => held_until(auction)) == ends
+
+    reply = cancel(agency, first)
+    expect reply.status() == 200 and not reply.contains("held_until")
+    wait_until(24h + 5m - 1s)
+    expect held_until(second) == ends[1] and not is_deciding()
+
+    wait(3s)
+    expect is_conflict(anonymous().get("{first}/awards"), "cancelled")
+    expect winners(second) == "A gale 200.00"
+    expect held_until(first) is none and held_until(second) is none
+  })
+}
+
+test "an outage that's over within a minute of closing holds nothing" with scenarios {
+  with_server(() => {
+    (agency, gale, _) = (log_in("agency"), sign_up("gale"), sign_up("breeze"))
+    auction = announce_to_both(agency, gale)
+    be_down_until(30s)
+    expect held_until(auction) is none and winners(auction) == "A gale 200.00"
+  })
+}
+
 // The tests below find each route by themselves, starting from this developer.
 fn set_up_developer(name: Str) -> Customer {
   agency = log_in("agency")
