@@ -21,6 +21,7 @@ pub type Status = open | closed | awarded | cancelled
 fn status_of(auction: Auction, now: Moment) -> Status {
   match auction.stage {
     :open | :closed => if auction.is_open(now) { :open } else { :closed }
+    :held(_) => :closed
     :awarded(_) => :awarded
     :cancelled(_) => :cancelled
   }
@@ -70,7 +71,7 @@ fn cancel(
 
 fn save_cancellation(edit state: State, tx: Tx, id: Str, reason: Reason) {
   // An auction can be cancelled exactly if it's neither awarded nor cancelled already.
-  claim succeeds == ((old state).auctions.row(id)?.stage is some(:open) | some(:closed))
+  claim succeeds == ((old state).auctions.row(id)?.stage is some(:open) | some(:held(_)) | some(:closed))
 
   // The reason is saved as it was sent, and no other auction, bidder or bid changes.
   claim if succeeds {

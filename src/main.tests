@@ -1215,6 +1215,43 @@ test "an outage that's over within a minute of closing holds nothing" with scena
   })
 }
 
+type Outage = killed | power_lost | disk_full | syncs_fail
+
+// Nothing can be saved from just before closing until this long after it.
+fn suffer(outage: Outage, after_closing: Duration) {
+  wait_until(-1s)
+  match outage {
+    :killed => scenarios.kill()
+    :power_lost => scenarios.power_loss()
+    :disk_full => scenarios.set_disk_fault(:full)
+    :syncs_fail => scenarios.set_disk_fault(:error)
+  }
+
+  wait_until(after_closing)
+  match outage {
+    :killed | :power_lost => scenarios.start([])
+    :disk_full | :syncs_fail => scenarios.set_disk_fault(:ok)
+  }
+}
+
+test "the awards are held exactly if an outage of any kind lasts over a minute past closing"
+    with scenarios {
+  outage = each(Outage.all)
+  length = each(1s, 10s, 45s, 58s, 61s, 5m, 30h)
+  with_server(() => {
+    (_, _, auction) = auction_with_a_bid()
+    suffer(outage, length)
+    wait(2s)
+    if length > 1m {
+      expect anonymous().get(auction).is_time_near("held_until", 24h)
+      expect is_conflict(anonymous().get("{auction}/awards"), "not_awarded")
+      wait(24h)
+    }
+
+    expect held_until(auction) is none and winners(auction) == "A gale 200.00, C gale 180.00"
+  })
+}
+
 // The tests below find each route by themselves, starting from this developer.
 fn set_up_developer(name: Str) -> Customer {
   agency = log_in("agency")

@@ -17,8 +17,14 @@ pub type Reason = Text
 
 pub data Cancellation { reason: Reason, cancelled_at: Moment }
 
-// Closing is saved, so that setting the clock back can't reopen an auction.
-pub type Stage = open | closed | awarded(List<Award>) | cancelled(Cancellation)
+// Closing is saved, so that setting the clock back can't reopen an auction. One that closes late is
+// `held` first, so that the agency has time to cancel it. Only a `closed` one is decided.
+pub type Stage =
+  | open
+  | held(until: Moment)
+  | closed
+  | awarded(List<Award>)
+  | cancelled(Cancellation)
 
 pub data Auction { terms: Terms, stage: Stage = :open }
 
@@ -120,14 +126,30 @@ pub State is saved_state.Stored {
       before.auctions,
       (id, earlier, later) => match (earlier?.stage, later?.stage) {
         (none, some(:open)) | (some(:closed), some(:awarded(_))) => true
-        (some(:open), some(:closed)) => not before.is_open(id, tx.now)
-        (some(:open) | some(:closed), some(:cancelled(_))) => true
+        (some(:open), some(:held(_)) | some(:closed)) => not before.is_open(id, tx.now)
+        (some(:held(until)), some(:closed)) => until <= tx.now
+        (some(:open) | some(:held(_)) | some(:closed), some(:cancelled(_))) => true
         (old_stage, new_stage) => old_stage == new_stage
       },
     )
 
-    kept_in_order = tx.keeps_rule("an auction never closes early, and is awarded once", in_order)
+    kept_in_order =
+      tx.keeps_rule("an auction never closes or ends its hold early, and is awarded once", in_order)
     proved require kept_in_order
+
+    held_if_late = auctions.all_changes(before.auctions, (_, earlier, later) => {
+      some(auction) = earlier else return true
+      is_late = tx.now > auction.terms.closes_at + 1m
+      match (auction.stage, later?.stage) {
+        (:open, some(:closed)) => not is_late
+        (:open, some(:held(until))) => is_late and until == tx.now + 24h
+        else => true
+      }
+    })
+
+    kept_held_if_late =
+      tx.keeps_rule("a closing is held for a day exactly if it's over a minute late", held_if_late)
+    proved require kept_held_if_late
 
     cancelled_by_agency = auctions.all_changes(before.auctions, (_, earlier, later) => {
       some(:cancelled(cancellation)) = later?.stage else return true

@@ -111,12 +111,30 @@ test "an auction never closes early, and is awarded once" {
   expect not can_move(:awarded([award]), :closed, 1h)
 }
 
+fn held_after(elapsed: Duration) -> Stage { :held(Moment.epoch() + elapsed + 24h) }
+
+test "a closing is held for a day exactly if it's over a minute late" {
+  (just_in_time, late) = (1h + 1m, 1h + 1m + 1ms)
+  expect can_move(:open, :closed, just_in_time) and not can_move(:open, :closed, late)
+  expect can_move(:open, held_after(late), late)
+  expect not can_move(:open, held_after(just_in_time), just_in_time)
+  expect not can_move(:open, held_after(late + each(-1ms, 1ms)), late)
+}
+
+test "a hold never ends early, moves or comes back" {
+  held = held_after(2h)
+  expect can_move(held, :closed, 26h) and not can_move(held, :closed, 26h - 1ms)
+  expect not can_move(held, each(Stage.open, Stage.awarded([]), held_after(3h)), each(3h, 26h))
+  expect not can_move(each(Stage.closed, Stage.awarded([])), held_after(26h), 26h)
+}
+
 fn cancelled_after(elapsed: Duration, reason: Reason = "No permit") -> Stage {
   :cancelled(Cancellation { reason, cancelled_at: Moment.epoch() + elapsed })
 }
 
 test "only the agency cancels an auction, at the time shown" {
-  (stage, elapsed) = each((Stage.open, 5m), (Stage.open, 1h), (Stage.closed, 1h))
+  (stage, elapsed) =
+    each((Stage.open, 5m), (Stage.open, 1h), (held_after(2h), 3h), (Stage.closed, 1h))
   expect can_move(stage, cancelled_after(elapsed), elapsed)
   expect not can_move(stage, cancelled_after(elapsed), elapsed, user_id: "ann")
   expect not can_move(stage, cancelled_after(elapsed), elapsed, user_id: "")
@@ -130,6 +148,7 @@ test "published awards can't be cancelled" {
 test "a cancellation is final" {
   other = each(
     Stage.open,
+    held_after(1h),
     Stage.closed,
     Stage.awarded([]),
     cancelled_after(1h),
@@ -138,9 +157,10 @@ test "a cancellation is final" {
   expect not can_move(cancelled_after(5m), other, each(5m, 1h))
 }
 
-test "a cancelled auction's bids and bidders never change" {
+test "a held or cancelled auction's bids and bidders never change" {
   var before = with_ann_admitted()
-  before.auctions.put("bank", Auction { terms: sample_terms(), stage: cancelled_after(0s) })
+  stage = each(held_after(2h), cancelled_after(0s))
+  before.auctions.put("bank", Auction { terms: sample_terms(), stage })
   expect not is_allowed(before, "ann", state => seal_for_ann(edit state))
   expect not is_allowed(before, "agency", state => {
     state.bidders.put(("bank", "bo"), Bidder { name: "Bo" })
