@@ -1,14 +1,7 @@
 # Notes
 
 ## Open questions
-The owner hasn't settled these. Each says what was decided for now.
-
-- **Can an auction be cancelled once its awards are published?** No, that gets 409 `awarded`, even if
-  the site has lost its permit. Published awards never change (rule 9), and the ticket on cancelling
-  doesn't lift that rule.
-- **Can it be cancelled after closing, while the awards are still being decided?** Yes, since the
-  ticket sets no deadline and nothing is published yet. That usually lasts a few seconds at most. The
-  agency has seen no bid by then, though it may guess at them from the delay.
+There are none.
 
 ## Rules that must always hold
 1. A winner pays exactly its bid, less its stated discounts for the farms actually awarded upwind.
@@ -26,6 +19,7 @@ The owner hasn't settled these. Each says what was decided for now.
 12. A cancelled auction takes no more bids, and awards no plot.
 13. A cancellation is final, and its reason and time never change.
 14. Once my password is changed or my account is shut out, the old password and tokens can do nothing.
+15. A held auction is never awarded before its `held_until`.
 
 ## Other rules
 - The best outcome is the one whose discounted prices add up to the most, and not the one with the
@@ -43,7 +37,12 @@ The owner hasn't settled these. Each says what was decided for now.
   its developer to more than it can take on.
 - A bid is read back with just the conditions that it set, so an empty `one_of` isn't shown.
 - A bid that arrives exactly at `closes_at` is too late.
-- If the server is down at closing, the auction is decided when it's back. Bidding isn't extended.
+- An outage never extends bidding, or a hold. If it outlasts a hold, the auction is decided as soon
+  as the server is back.
+- A closing is timed, for a hold, from when the write that saves it begins.
+- The end of a hold is saved, so setting the clock back doesn't bring the hold back.
+- A closed auction can be cancelled until its awards are published, and never after, even if the site
+  has lost its permit. The agency has seen no bid by then, though it may guess at them from the delay.
 - The awards are published as soon as they're decided, though that delay may hint at the losing bids.
 - The awards may hint at a condition, though no reply shows one. A rival who sees a winner take just
   one plot, or a plot stay empty beside it, may guess why, and the delay depends on conditions too.

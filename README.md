@@ -105,6 +105,23 @@ Published awards never change, so cancelling an auction that has them gets 409 `
 Data from before cancelling still opens. But once an auction is cancelled in it, an older release
 won't start on it.
 
+## An outage at closing
+
+If the server is down at closing, or can't save, then nobody can seal a last bid. So if a closing is
+saved more than a minute after `closes_at`, the awards are held for 24 hours from when it's saved.
+Meanwhile the `status` is `closed`, no bid is opened or changed, and the agency can cancel. If it
+doesn't, the auction is then decided as usual. During the hold, and only then, `GET /auctions/:id`
+has this field, which a restart doesn't move:
+
+    "held_until": "2027-03-02T12:05:00.112Z"
+
+**An outage that's over by a minute after `closes_at` causes no hold,** however long it kept bids
+out. The server needs a moment to start or to try a write again, so one that ends in the last second
+or so of that minute may still cause one.
+
+Data from before holds still opens. But once an auction is held in it, an older release won't start
+on it.
+
 ## A leaked password
 
 Any account can change its password:
@@ -140,7 +157,7 @@ auction.
 | `POST /password` | signed in | Changes `old_password` to `new_password`, ends all earlier tokens, and returns a new `token` |
 | `POST /auctions` | agency | Announces an auction |
 | `GET /auctions` | anyone | Lists auctions, newest first, `?limit=50` at a time. Pass a page's `next` as `from` |
-| `GET /auctions/:id` | anyone | Shows the `terms`, the `status` (open, closed, awarded or cancelled), any `cancellation`, and in `shadows` what each farm would take from each plot |
+| `GET /auctions/:id` | anyone | Shows the `terms`, the `status` (open, closed, awarded or cancelled), any `held_until` or `cancellation`, and in `shadows` what each farm would take from each plot |
 | `POST /auctions/:id/cancel` | agency | Cancels an auction with a `reason`, until its awards are published |
 | `PUT /auctions/:id/bidders/:name` | agency | Admits a developer, before closing |
 | `GET /auctions/:id/bidders` | agency | Lists who is admitted |
@@ -208,14 +225,16 @@ unless the wind sometimes blows from its side of the plot.
 - Only the agency announces an auction or admits a bidder, and an admission never changes.
 - Only its developer changes a bid, and only after admission and before closing.
 - An auction never closes early, and never reopens once its closing is saved.
+- A closing is held exactly if it's saved more than a minute late, and then for 24 hours. The hold's
+  end never moves, and the auction isn't awarded until the clock has reached it.
 - Only the agency cancels an auction, and the saved time is when it did so.
 - A cancellation is final, and its reason and time never change. From then on, no bid or admission
   in that auction changes, and it's never awarded.
 - An auction's saved terms and awards never change. `explanation`, `shadows` and `buffer_for` are
   worked out when they're read, so a new version can change those.
 - A stored bid is only read for its own developer, or to decide and check a closed auction's awards.
-  Each time that the bids are opened, the server checks that the auction has closed and isn't
-  cancelled.
+  Each time that the bids are opened, the server checks that the auction has closed, and is neither
+  held nor cancelled.
 
 **Proved of the function behind each of these requests** (src/auctions.stet, src/bids.stet,
 src/awards.stet, src/privacy.stet). That the route hands it the request unchanged, and sends back its
@@ -226,6 +245,7 @@ answer, is only tested.
   nor cancelled. The reason is saved as it was sent, and no other auction, bid or admission changes.
 - `GET /auctions/:id` shows an auction as cancelled exactly if it is, with the saved reason and time.
   Asking for a cancelled auction's awards is refused.
+- It shows `held_until` exactly during a hold, with the saved time and the status `closed`.
 - The published winners, figures, revenue and empty plots are those of the saved awards.
 - Apart from the awards, the five GET routes under /auctions show nothing of anyone else's bid or
   conditions, not even that there is a bid.
@@ -239,6 +259,7 @@ answer, is only tested.
   auctions of 16 plots and 100 bidders are compared with known answers. One has a buffer and ties,
   and both the reserve and the plot limit change its awards. Another is full of conditions, and has
   to take under ten seconds.
+- That an outage delays a closing just as long as it lasts, and that a hold ends when its time comes.
 - That a new password ends the old one and its tokens, even in a race with a thief, and that just a
   start that creates an agency account shuts out the earlier ones.
 - That a malformed condition is refused, with a message that says why.

@@ -30,6 +30,7 @@ fn status_of(auction: Auction, now: Moment) -> Status {
 pub data AuctionResponse is Json {
   id: Text,
   status: Status,
+  held_until: Moment?,
   cancellation: Cancellation?,
   terms: Terms,
   shadows: List<Shadow>,
@@ -39,6 +40,7 @@ fn describe(id: Str, auction: Auction, now: Moment) -> AuctionResponse {
   AuctionResponse {
     id,
     status: status_of(auction, now),
+    held_until: auction.held_until(now),
     cancellation: auction.cancellation(),
     terms: auction.terms,
     shadows: auction.terms.site.shadows(),
@@ -71,7 +73,8 @@ fn cancel(
 
 fn save_cancellation(edit state: State, tx: Tx, id: Str, reason: Reason) {
   // An auction can be cancelled exactly if it's neither awarded nor cancelled already.
-  claim succeeds == ((old state).auctions.row(id)?.stage is some(:open) | some(:held(_)) | some(:closed))
+  claim succeeds
+    == ((old state).auctions.row(id)?.stage is some(:open) | some(:held(_)) | some(:closed))
 
   // The reason is saved as it was sent, and no other auction, bidder or bid changes.
   claim if succeeds {
@@ -103,6 +106,13 @@ pub fn details(state: State, id: Str, now: Moment) -> AuctionResponse {
     succeeds and result.status is :cancelled and result.cancellation == saved
   } else if succeeds {
     result.status is not :cancelled and result.cancellation is none
+  }
+
+  // A held auction is shown as closed, with the saved end of its hold, and no other shows one.
+  claim if state.auctions.row(id)?.stage is some(:held(until)) and now < until {
+    succeeds and result.status is :closed and result.held_until == until
+  } else if succeeds {
+    result.held_until is none
   }
 
   describe(id, error.found(state.auctions.get(id)), now)

@@ -25,9 +25,16 @@ const one_at_a_time = jobs.Options {
   limits: tasks.Limits { cpu: :total(2m) },
 }
 
+// A closing that's any later than this points to an outage, which may have kept bids out.
+const max_lateness = 1m
+const hold_length = 24h
+
 pub fn add_jobs(edit router: http.Router<Text>) {
   router.background(
     () => jobs.when_due(database, state => state.auctions.times(it => it.closes), close)
+  )
+  router.background(
+    () => jobs.when_due(database, state => state.auctions.times(it => it.hold_ends), end_hold)
   )
   router.background(() => Decisions {}.run(database, :exact, decide, publish, one_at_a_time))
 }
@@ -37,6 +44,22 @@ fn close(edit state: State, edit tx: Tx, id: Str) {
   is_due = auction.stage is :open and auction.terms.closes_at <= tx.now
   if not is_due { panic("only an auction that's due is closed") }
 
+  if tx.now > auction.terms.closes_at + max_lateness {
+    state.auctions.put(id, Auction { ..auction, stage: :held(tx.now + hold_length) })
+  } else {
+    queue_decision(edit state, edit tx, id, auction)
+  }
+}
+
+fn end_hold(edit state: State, edit tx: Tx, id: Str) {
+  auction = state.auctions.get(id) else panic("an auction is never removed")
+  is_due = auction.stage is :held(until) and until <= tx.now
+  if not is_due { panic("only a hold that's due is ended") }
+
+  queue_decision(edit state, edit tx, id, auction)
+}
+
+fn queue_decision(edit state: State, edit tx: Tx, id: Str, auction: Auction) {
   state.auctions.put(id, Auction { ..auction, stage: :closed })
   Decisions {}.add(edit tx, id, id)
 }

@@ -1252,6 +1252,56 @@ test "the awards are held exactly if an outage of any kind lasts over a minute p
   })
 }
 
+// Returns the agency, gale, the auction's path and the end of its hold.
+fn held_auction() -> (TestClient, TestClient, Text, Moment) {
+  (agency, gale, auction) = auction_with_a_bid()
+  be_down_until(5m)
+  (agency, gale, auction, held_until(auction) else panic("it closed late"))
+}
+
+test "setting the clock back neither reopens a held auction nor moves its hold" with scenarios {
+  with_server(() => {
+    (_, gale, auction, until) = held_auction()
+    move_clock(-30m)
+    expect is_conflict(bid(gale, auction, [offer("A", 300, 0)]), "closed")
+    expect held_until(auction) == until
+  })
+}
+
+test "an outage across the end of a hold doesn't begin another" with scenarios {
+  with_server(() => {
+    (_, _, auction, _) = held_auction()
+    scenarios.kill()
+    wait(48h)
+    scenarios.start([])
+    expect held_until(auction) is none
+    wait(1s)
+    expect winners(auction) == "A gale 200.00, C gale 180.00"
+  })
+}
+
+test "whatever fails as a hold ends, the auction is awarded unless a cancellation is saved"
+    with scenarios {
+  with_server(() => {
+    (agency, _, auction, until) = held_auction()
+    move_clock(until - Clock.now() - 3s)
+    wait(3s - 1ms)
+    reply = simulate(() => {
+      sent = cancel(agency, auction)
+      wait(1s)
+      sent
+    })
+
+    move_clock(24h)  // A fault may have set the clock back.
+    wait(1m)
+    if anonymous().get(auction).text_at("status") == "cancelled" {
+      expect reply.end is not :status(409)
+    } else {
+      expect reply.end is not :status(200) and winners(auction) == "A gale 200.00, C gale 180.00"
+    }
+  })
+}
+
 // The tests below find each route by themselves, starting from this developer.
 fn set_up_developer(name: Str) -> Customer {
   agency = log_in("agency")

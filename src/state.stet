@@ -34,11 +34,18 @@ pub fn Auction.cancellation(self) -> Cancellation? {
   if @stage is :cancelled(cancellation) { cancellation } else { none }
 }
 
-pub data AuctionIndexes { closes: store.Due }
+// A hold counts as over from its time, even if that isn't saved yet.
+pub fn Auction.held_until(self, now: Moment) -> Moment? {
+  if @stage is :held(until) and now < until { until } else { none }
+}
+
+pub data HoldEnd {}
+pub data AuctionIndexes { closes: store.Due, hold_ends: store.Due<HoldEnd> }
 
 pub AuctionIndexes is store.Indexes<Text, Auction> {
   fn add_keys(edit self, _id: Text, auction: Auction) {
     if auction.stage is :open { @closes.add(auction.terms.closes_at) }
+    if auction.stage is :held(until) { @hold_ends.add(until) }
   }
 }
 
