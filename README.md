@@ -20,6 +20,13 @@ The server listens on `HOST`:`PORT` (127.0.0.1:8080), and saves its data in the 
 The files aren't encrypted, so whoever can read them can read the bids and their conditions, and the
 log shows who bid. **So the server has to be run by a host that's independent of the agency.**
 
+**Real use needs an HTTPS proxy in front, and the setting `STET_BEHIND_PROXY=https`.** The server
+speaks plain HTTP, so without the proxy, anyone on the way can read passwords, tokens and bids.
+Without the setting, everyone behind the proxy counts as one client, so a stranger who keeps guessing
+at a developer's password can keep that developer from logging in. The proxy has to add each client's
+address to `x-forwarded-for`, and reach the server from this machine or a private address. Put the
+site's name in `HOSTS` too.
+
 This runs an auction that closes in ten seconds:
 
 ```sh
@@ -262,6 +269,7 @@ answer, is only tested.
 - That an outage delays a closing just as long as it lasts, and that a hold ends when its time comes.
 - That a new password ends the old one and its tokens, even in a race with a thief, and that just a
   start that creates an agency account shuts out the earlier ones.
+- That with `STET_BEHIND_PROXY`, guesses from one address don't hold up a login from another.
 - That a malformed condition is refused, with a message that says why.
 - Which status and error each refusal has, that a bad reason is refused, and that the list shows an
   auction as cancelled.

@@ -1302,6 +1302,23 @@ test "whatever fails as a hold ends, the auction is awarded unless a cancellatio
   })
 }
 
+test "behind a proxy, a stranger's guesses hold up a login only if the server isn't told of it"
+    with scenarios {
+  is_told = each(true, false)
+  with_server(() => {
+    if is_told { scenarios.start(["STET_BEHIND_PROXY=https"]) }
+    _ = sign_up("gale")
+    stranger = anonymous().with_header("x-forwarded-for", "203.0.113.9")
+    for _ in 0..35 {
+      expect stranger.post("/login", "name=gale&password=a+wrong+guess", :form).status() == 401
+    }
+
+    gale = anonymous().with_header("x-forwarded-for", "198.51.100.7").with_timeout(5s)
+    login = gale.post("/login", "name=gale&password=gale+password", :form)
+    expect (login.end is :status(200)) == is_told
+  })
+}
+
 // The tests below find each route by themselves, starting from this developer.
 fn set_up_developer(name: Str) -> Customer {
   agency = log_in("agency")
