@@ -1319,6 +1319,50 @@ test "behind a proxy, a stranger's guesses hold up a login only if the server is
   })
 }
 
+const for_a = `{"offers": [{"plot": "A", "price": 200, "discount_per_step": 0}]}`
+
+// Gale and then breeze bid 200 for A. Returns gale and the auction's path.
+fn tied_auction() -> (TestClient, Text) {
+  (agency, gale, breeze) = (log_in("agency"), sign_up("gale"), sign_up("breeze"))
+  auction = announce_to_both(agency, gale)
+  expect breeze.put("{auction}/bid", for_a).status() == 204
+  wait(1s)
+  (gale, auction)
+}
+
+test "sending the same bid again keeps its place in a tie, until closing" with scenarios {
+  again = each(for_a, bid_of([offer("A", 200, 0)], `"one_of": []`))
+  with_server(() => {
+    (gale, auction) = tied_auction()
+    sealed = gale.get("{auction}/bid").body
+    expect gale.put("{auction}/bid", again).status() == 204
+    expect gale.get("{auction}/bid").body == sealed
+
+    wait(1h)
+    expect winners(auction) == "A gale 200.00"
+    expect is_conflict(gale.put("{auction}/bid", again), "closed")
+  })
+}
+
+type Detour = adds_a_condition | withdraws | bids_more
+
+test "any other bid gives up that place, and so does withdrawing" with scenarios {
+  detour = each(Detour.all)
+  with_server(() => {
+    (gale, auction) = tied_auction()
+    reply = match detour {
+      :adds_a_condition => gale.put("{auction}/bid", bid_of([offer("A", 200, 0)], `"max_plots": 1`))
+      :withdraws => gale.delete("{auction}/bid")
+      :bids_more => bid(gale, auction, [offer("A", 201, 0)])
+    }
+
+    expect reply.status() == 204
+    if detour is not :adds_a_condition { expect gale.put("{auction}/bid", for_a).status() == 204 }
+    wait(1h)
+    expect winners(auction) == "A breeze 200.00"
+  })
+}
+
 // The tests below find each route by themselves, starting from this developer.
 fn set_up_developer(name: Str) -> Customer {
   agency = log_in("agency")
