@@ -50,6 +50,18 @@ fn save_bid(edit state: State, edit tx: Tx, id: Str, new: NewBid) {
       and saved.conditions.one_of == new.one_of
   }
 
+  // Repeating a standing bid changes no bid, and so no award. Any other bid is sealed anew.
+  spec is_repeat = access.sealed_under(old state, key) is some(standing)
+    and (old state).bids.row(key)?.owner == key.1
+    and standing.offers == new.offers
+    and standing.conditions.max_plots == new.max_plots
+    and standing.conditions.one_of == new.one_of
+  claim if is_repeat {
+    identical(state, old state)
+  } else if succeeds {
+    access.sealed_under(state, key)?.sealed_at == old tx.now
+  }
+
   plots = access.auction_to_bid_in(state, tx, id).terms.site.plots
   is_on_map = new.offers.all(offer => plots.any(plot => plot.name == offer.plot))
   error.check(is_on_map, "an offer names a plot that isn't on the map", code: "unknown_plot")

@@ -1363,6 +1363,42 @@ test "any other bid gives up that place, and so does withdrawing" with scenarios
   })
 }
 
+const a_and_b: List<Offer> = [offer("A", 200, 0), offer("B", 10, 0)]
+
+// These all tie for A, and each differs from another in just one thing, or in its order.
+const tied_bids: List<Text> = [
+  bid_of(a_and_b),
+  bid_of(a_and_b[..1]),
+  bid_of(a_and_b.reversed()),
+  bid_of([a_and_b[0], offer("B", 10.01, 0)]),
+  bid_of([a_and_b[0], offer("B", 10, 1)]),
+  bid_of([a_and_b[0], offer("B", 10, 0, max_lost_percent: 100)]),
+  bid_of(a_and_b, `"max_plots": 16`),
+  bid_of(a_and_b, `"one_of": [["A", "B"]]`),
+  bid_of(a_and_b, `"one_of": [["B", "A"]]`),
+]
+
+test "of any two bids in a row, the second keeps the first's place exactly if they're the same"
+    with scenarios {
+  first = each(0..tied_bids.size)
+  with_server(() => {
+    (agency, gale, breeze) = (log_in("agency"), sign_up("gale"), sign_up("breeze"))
+    auctions = tied_bids.map(second => {
+      auction = announce_to_both(agency, gale)
+      for (developer, body) in [(gale, tied_bids[first]), (breeze, for_a), (gale, second)] {
+        expect developer.put("{auction}/bid", body).status() == 204
+      }
+
+      auction
+    })
+
+    wait(1h + 1m)
+    for second, auction in auctions {
+      expect winners(auction) == if second == first { "A gale 200.00" } else { "A breeze 200.00" }
+    }
+  })
+}
+
 // The tests below find each route by themselves, starting from this developer.
 fn set_up_developer(name: Str) -> Customer {
   agency = log_in("agency")
