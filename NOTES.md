@@ -20,6 +20,7 @@ There are none.
 13. A cancellation is final, and its reason and time never change.
 14. Once my password is changed or my account is shut out, the old password and tokens can do nothing.
 15. A held auction is never awarded before its `held_until`.
+16. Repeating my standing bid never changes who wins.
 
 ## Other rules
 - The best outcome is the one whose discounted prices add up to the most, and not the one with the
@@ -30,8 +31,9 @@ There are none.
 - A developer's own farm earns it a discount, and counts toward its `max_lost_percent`.
 - A bid needn't cover every plot. A developer may win any of its offers that its conditions allow.
 - An offer below the reserve is accepted, and never wins.
-- Replacing a bid replaces all of its offers and conditions, and gives up its place in a tie. So does
-  sending the same bid again, unless it repeats the first one's `idempotency-key` header.
+- Replacing a bid replaces all of its offers and conditions.
+- Two bids are the same if they'd be read back the same, so 200 equals 200.00, and an empty `one_of`
+  equals none. A condition that can't bind, such as a `max_plots` of 16, still makes a different bid.
 - A bid that's refused leaves any earlier one as it was, with its place in a tie.
 - A condition of `null` gets 400, and isn't taken as left out. A client's slip would otherwise bind
   its developer to more than it can take on.

@@ -197,7 +197,10 @@ at most a trillion.
    So a developer may get its second choice, and a plot may stay empty to keep a neighbor's wind. A
    condition never changes how a price is worked out.
 4. **Ties.** The first plot in the map's list where two such outcomes differ decides. An earlier bid
-   beats a later one, and any bid beats an empty plot.
+   beats a later one, and any bid beats an empty plot. It's safe to send a bid again, as after a
+   timeout: one with the same offers and conditions as the developer's standing bid, in the same
+   order, keeps that bid's place and `sealed_at`. Any other bid gives up the place, and so does
+   withdrawing.
 
 ## What's proved, and what's tested
 
@@ -248,6 +251,8 @@ src/awards.stet, src/privacy.stet). That the route hands it the request unchange
 answer, is only tested.
 - A well-formed bid is accepted exactly if it's in time, from an admitted developer, and for plots on
   the map of an auction that isn't cancelled. Its offers and conditions are saved as they were sent.
+- Repeating a standing bid changes nothing in the tables that the awards are decided from. Any other
+  bid that's accepted gets a new `sealed_at`. That it loses its place in a tie is only tested.
 - A cancellation with a good reason is accepted exactly if the auction exists, and is neither awarded
   nor cancelled. The reason is saved as it was sent, and no other auction, bid or admission changes.
 - `GET /auctions/:id` shows an auction as cancelled exactly if it is, with the saved reason and time.

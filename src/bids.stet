@@ -23,15 +23,17 @@ data NewBid { offers: Offers, max_plots: PlotCount? = none, one_of: Groups = [] 
 // A null is refused, since dropping a condition could give a developer more than it can take on.
 NewBid is Json { null_is_none = false }
 
-// This replaces any earlier bid of the caller's, which loses its place in a tie.
+// This replaces any different bid of the caller's, which loses its place in a tie.
 fn seal(caller: SignedIn<Text>, request: Request, id: Str, new: NewBid) -> Response {
   database.write(request, caller, (state, tx) => {
-    save_bid(edit state, edit tx, id, new)
+    save_bid(edit state, edit tx, caller, id, new)
     http.empty(204)
   })
 }
 
-fn save_bid(edit state: State, edit tx: Tx, id: Str, new: NewBid) {
+fn save_bid(edit state: State, edit tx: Tx, caller: SignedIn<Text>, id: Str, new: NewBid) {
+  require caller.id == tx.user_id
+
   // A bid is accepted exactly if it's in time, from an admitted developer, and for plots on the
   // map.
   spec key = (id, old tx.user_id)
@@ -67,6 +69,12 @@ fn save_bid(edit state: State, edit tx: Tx, id: Str, new: NewBid) {
   error.check(is_on_map, "an offer names a plot that isn't on the map", code: "unknown_plot")
 
   conditions = Conditions { max_plots: new.max_plots, one_of: new.one_of }
+  if access.own_bid(state, caller, id) is some(earlier)
+      and earlier.offers == new.offers
+      and earlier.conditions == conditions {
+    return
+  }
+
   bid = SealedBid { offers: new.offers, conditions, sealed_at: tx.now, sequence: tx.new_id() }
   state.bids.put((id, tx.user_id), Private(tx.user_id, bid))
 }

@@ -282,7 +282,7 @@ test "a tie goes to the earlier bid, and replacing a bid gives up its place" wit
     auction = announce(agency)
     (ann, bo) = (admit(agency, auction, "ann"), admit(agency, auction, "bo"))
     for developer in [bo, ann] { _ = bid(developer, auction, [offer("west", 100, 0)]) }
-    if is_replaced { _ = bid(bo, auction, [offer("west", 100, 0)]) }
+    if is_replaced { _ = bid(bo, auction, [offer("west", 100, 1)]) }
 
     wait(1h)
     expect winners(auction) == if is_replaced { "west ann 100.00" } else { "west bo 100.00" }
@@ -1395,6 +1395,16 @@ test "of any two bids in a row, the second keeps the first's place exactly if th
     wait(1h + 1m)
     for second, auction in auctions {
       expect winners(auction) == if second == first { "A gale 200.00" } else { "A breeze 200.00" }
+    }
+  })
+}
+
+test "whatever fails, a bid counts if it or a repeat that overlaps it is accepted" with scenarios {
+  with_server(() => {
+    (_, gale, auction) = auction_with_a_bid()
+    replies = simulate(() => tasks.map_index(2, _ => gale.put("{auction}/bid", for_a)))
+    if replies.any(reply => reply.end is :status(204)) {
+      expect gale.get("{auction}/bid").int_at("offers.size") == 1
     }
   })
 }
