@@ -9,8 +9,8 @@ import server/scenarios { Reply, TestClient, anonymous, as_user, move_clock, wai
 import server/two_worlds
 import ./pricing { Offer }
 import ./samples { offer }
-import ./terms { Amount }
-import ./wind { Percentage }
+import ./terms { Amount, Terms }
+import ./wind { Percentage, Plot }
 
 fn with_server(scene: fn()) {
   scenarios.run(main, settings: ["AGENCY_NAME=agency", "AGENCY_PASSWORD=agency password"], scene)
@@ -1406,6 +1406,63 @@ test "whatever fails, a bid counts if it or a repeat that overlaps it is accepte
     if replies.any(reply => reply.end is :status(204)) {
       expect gale.get("{auction}/bid").int_at("offers.size") == 1
     }
+  })
+}
+
+// Returns the README's terms with these texts.
+fn terms_named(title: Str, plots: [Text]) -> Text {
+  var terms = json.decode<Terms>(readme_terms)
+  terms.title = title
+  terms.site.plots =
+    List.filled_by(plots.size, at => Plot { name: plots[at], east: 1_000 * at, north: 0 })
+  json.encode(terms)
+}
+
+test "a title or a plot's name that can't be read or told apart is refused" with scenarios {
+  with_server(() => {
+    agency = log_in("agency")
+    for title in [" ", "\u{200b}", "a\nb"] {
+      expect agency.post("/auctions", terms_named(title, ["A"])).status() == 400
+    }
+
+    for name in [" ", "A ", " A", "A\u{200b}", "A\u{0}"] {
+      expect agency.post("/auctions", terms_named("Bank", ["B", name])).status() == 400
+    }
+
+    expect anonymous().get("/auctions").int_at("auctions.size") == 0
+    good = terms_named("Bank", ["North 1", "Île 2", "A", "a"])
+    expect agency.post("/auctions", good).status() == 201
+  })
+}
+
+test "a reason needs more than white space and control characters" with scenarios {
+  with_server(() => {
+    agency = log_in("agency")
+    auction = announce(agency)
+    expect cancel(agency, "/auctions/unknown", "\u{0}").status() == 404
+    expect cancel(agency, auction, "\u{0}").status() == 400
+    expect cancel(agency, auction, "First line\nSecond line").status() == 200
+    expect cancel(agency, auction, "\u{0}").status() == 400
+  })
+}
+
+// The built server wrote this journal before such texts were refused. It has an open auction titled
+// " ", and a newer one that was cancelled. Its real password hash doesn't work in a scene.
+const blank_names: [u8] = embed "../test/data/blank-names.state"
+
+test "saved auctions with such texts still open and work" with scenarios {
+  settings: List<Text> = ["AGENCY_NAME=agency2", "AGENCY_PASSWORD=agency2 password"]
+  scenarios.run(main, settings: settings, files: [("data/state.1", blank_names)], () => {
+    listed = anonymous().get("/auctions")
+    cancelled = "/auctions/{listed.text_at("auctions.0.id")}"
+    expect anonymous().get(cancelled).text_at("cancellation.reason") == "\u{0}"
+    auction = "/auctions/{listed.text_at("auctions.1.id")}"
+    expect anonymous().get(auction).json_at("terms") == terms_named(" ", ["A", "A ", " "])
+
+    gale = admit(log_in("agency2"), auction, "gale")
+    expect bid(gale, auction, [offer("A ", 200, 0)]).status() == 204
+    wait(1h)
+    expect winners(auction) == "A  gale 200.00"
   })
 }
 
