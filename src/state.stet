@@ -8,6 +8,7 @@ import ./conditions { Conditions }
 import ./fairness { are_fair, are_right }
 import ./pricing { Award, Offers }
 import ./terms { Terms }
+import ./texts
 
 // The role of the agency's accounts. Everyone who signs up is a developer, with role 0.
 pub const agency_role = 1
@@ -129,6 +130,15 @@ pub State is saved_state.Stored {
     kept_same_terms = tx.keeps_rule("published terms never change", same_terms)
     proved require kept_same_terms
 
+    good_names = auctions.all_changes(before.auctions, (_, earlier, later) => {
+      (none, some(terms)) = (earlier?.terms, later?.terms) else return true
+      texts.is_good_title(terms.title)
+        and terms.site.plots.all(plot => texts.is_good_plot_name(plot.name))
+    })
+
+    kept_good_names = tx.keeps_rule("a new auction's title and plot names can be read", good_names)
+    proved require kept_good_names
+
     in_order = auctions.all_changes(
       before.auctions,
       (id, earlier, later) => match (earlier?.stage, later?.stage) {
@@ -167,6 +177,14 @@ pub State is saved_state.Stored {
     kept_cancelled_by_agency =
       tx.keeps_rule("only the agency cancels an auction, at the time shown", cancelled_by_agency)
     proved require kept_cancelled_by_agency
+
+    good_reasons = auctions.all_changes(before.auctions, (_, earlier, later) => {
+      some(:cancelled(cancellation)) = later?.stage else return true
+      earlier?.stage == later?.stage or texts.is_good_reason(cancellation.reason)
+    })
+
+    kept_good_reasons = tx.keeps_rule("a new cancellation's reason can be read", good_reasons)
+    proved require kept_good_reasons
 
     stays_cancelled = auctions.all_changes(before.auctions, (_, earlier, later) => {
       earlier?.stage is not some(:cancelled(_)) or earlier?.stage == later?.stage

@@ -2,6 +2,7 @@
 // would notice if a rule were weakened or removed.
 import ./pricing { Offer }
 import ./samples { offer, sample_terms }
+import ./wind { Plot }
 
 // Returns whether the rules let this user make this edit. The sample auction closes after an hour.
 fn is_allowed(
@@ -37,6 +38,22 @@ test "published terms never change" {
   expect not is_allowed(announced(), "agency", state => {
     _ = state.auctions.update("bank", auction => { auction.terms.reserve = 1 })
   })
+}
+
+test "a new auction's title and plot names can be read, and an older one can still be cancelled" {
+  var auction = Auction { terms: sample_terms() }
+  if each(true, false) {
+    auction.terms.title = " "
+  } else {
+    auction.terms.site.plots = [Plot { name: "A ", east: 0, north: 0 }]
+  }
+
+  expect not is_allowed(State {}, "agency", state => state.auctions.put("bank", auction))
+
+  var before = State {}
+  before.auctions.put("bank", auction)
+  auction.stage = cancelled_after(0s)
+  expect is_allowed(before, "agency", state => state.auctions.put("bank", auction))
 }
 
 fn admit_ann(edit state: State) { state.bidders.put(("bank", "ann"), Bidder { name: "Ann" }) }
@@ -139,6 +156,10 @@ test "only the agency cancels an auction, at the time shown" {
   expect not can_move(stage, cancelled_after(elapsed), elapsed, user_id: "ann")
   expect not can_move(stage, cancelled_after(elapsed), elapsed, user_id: "")
   expect not can_move(stage, cancelled_after(elapsed - 1ms), elapsed)
+}
+
+test "a new cancellation's reason can be read" {
+  expect not can_move(:open, cancelled_after(5m, "\u{0}"), 5m)
 }
 
 test "published awards can't be cancelled" {
