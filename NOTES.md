@@ -52,7 +52,8 @@ There are none.
   nobody bid for it. Saying why it's empty would give away losing bids or conditions.
 - The agency can't edit an auction or take back an admission, since bidders rely on those.
 - A request to cancel gets the first refusal that applies, of 401, 403, 404, 400 and 409.
-- Zero-width spaces count as white space in a cancellation's reason.
+- White space is Unicode's, with the zero-width U+200B to U+200D, U+2060 and U+FEFF. The control
+  characters are U+0000 to U+001F and U+007F to U+009F.
 - A write that repeats an `idempotency-key` header gets its first reply again and changes nothing,
   even if the auction has been cancelled since.
 - One developer is one account that the agency has admitted to the auction.
@@ -60,8 +61,8 @@ There are none.
   a firm's name or a look-alike, and has a second plot limit if that's admitted.
 - The server is run by a host that's independent of the agency. Its files hold the bids unencrypted,
   and its log shows which account bid and when.
-- A title has at most 200 bytes, and a plot's name 80. Plot names have to match exactly, so "A", "a"
-  and "A " are three plots.
+- A title has at most 200 bytes, and a plot's name 80. Plot names have to match exactly, so "A" and
+  "a" are two plots.
 - An account's name has at most 64 bytes and no slash, and its case doesn't matter.
 - Admitting a developer again changes nothing.
 - The agency's accounts can't bid.

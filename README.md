@@ -97,8 +97,8 @@ curl -s $url/auctions/$id/cancel --oauth2-bearer $agency \
   --json '{"reason": "Plot C is in a shipping lane"}'
 ```
 
-The reason has 1 to 500 bytes, and isn't all white space. The reply is the auction as anyone now
-sees it, with the `status` `cancelled` and this field, which never changes:
+The reason has 1 to 500 bytes, and more than white space and control characters. The reply is the
+auction as anyone now sees it, with the `status` `cancelled` and this field, which never changes:
 
     "cancellation": {"reason": "Plot C is in a shipping lane", "cancelled_at": "2027-03-01T09:05:00.112Z"}
 
@@ -177,6 +177,11 @@ Anyone can sign up under any free name, even an email address, and nothing check
 So the agency should get the exact name from the developer before admitting it. A winner's name is
 published.
 
+A title or a plot's name gets 400 if it's all white space or has a control character, and so does a
+plot's name that begins or ends with white space. Zero-width spaces count as white space. **Other
+look-alikes aren't caught,** such as a Latin and a Cyrillic "A", or an invisible character inside a
+name. Auctions that were saved with such texts before still work.
+
 A refusal looks like `{"error": "closed", "message": "this auction has closed"}`.
 
 An auction has at most 16 plots and 100 bidders, and at that size is decided in about two seconds,
@@ -240,6 +245,8 @@ unless the wind sometimes blows from its side of the plot.
 - Only the agency cancels an auction, and the saved time is when it did so.
 - A cancellation is final, and its reason and time never change. From then on, no bid or admission
   in that auction changes, and it's never awarded.
+- A new auction's title and plot names, and a new cancellation's reason, pass the checks in
+  src/texts.stet. That those checks refuse just the texts described above is only tested.
 - An auction's saved terms and awards never change. `explanation`, `shadows` and `buffer_for` are
   worked out when they're read, so a new version can change those.
 - A stored bid is only read for its own developer, or to decide and check a closed auction's awards.

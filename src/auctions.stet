@@ -6,6 +6,7 @@ import server/saved_state { Tx }
 import server/verbs { Verbs }
 import ./state { Auction, Cancellation, Reason, State, database }
 import ./terms { Terms }
+import ./texts
 import ./wind { Shadow }
 
 pub fn add_routes(edit router: http.Router<Text>) {
@@ -50,13 +51,25 @@ fn describe(id: Str, auction: Auction, now: Moment) -> AuctionResponse {
 fn announce(agency: Staff<Text>, request: Request, terms: Terms) -> Response {
   database.write(request, agency, (state, tx) => {
     error.check(tx.now < terms.closes_at, "closes_at must be in the future")
+    error.check(
+      texts.is_good_title(terms.title),
+      "the title can't be all white space, or have a control character",
+    )
+    error.check(
+      terms.site.plots.all(plot => texts.is_good_plot_name(plot.name)),
+      "a plot's name can't begin or end with white space, or have a control character",
+    )
+
     (id, auction) = (tx.new_id(), Auction { terms })
     state.auctions.insert(id, auction)
     Created(describe(id, auction, tx.now)).respond()
   })
 }
 
-data CancelRequest is Json { reason: Reason }
+type NewReason = Reason
+  where texts.is_good_reason(it), "must have more than white space and control characters"
+
+data CancelRequest is Json { reason: NewReason }
 
 fn cancel(
   agency: Staff<Text>,
@@ -71,7 +84,7 @@ fn cancel(
   })
 }
 
-fn save_cancellation(edit state: State, tx: Tx, id: Str, reason: Reason) {
+fn save_cancellation(edit state: State, tx: Tx, id: Str, reason: NewReason) {
   // An auction can be cancelled exactly if it's neither awarded nor cancelled already.
   claim succeeds
     == ((old state).auctions.row(id)?.stage is some(:open) | some(:held(_)) | some(:closed))

@@ -54,7 +54,7 @@ fn client_for(name: Str, route: Url) -> web.Client {
 fn square_terms(closes_at: Moment) -> Terms {
   site = Site {
     plots: List.filled_by(max_plots, at => Plot {
-      name: "{at}".pad_start(80),
+      name: "{at}".pad_start(80, '0'),
       east: at % 4 * 1_000,
       north: at / 4 * 1_000,
     }),
