@@ -1,7 +1,11 @@
 # Notes
 
 ## Open questions
-There are none.
+The owner hasn't settled this. It says what was decided for now.
+
+- **What can a developer do if a thief changes its password first?** Nothing by itself, since the
+  ticket gives that cure only to the agency. The thief keeps the account and can replace its bids, so
+  the agency would have to cancel each auction that it's admitted to.
 
 ## Rules that must always hold
 1. A winner pays exactly its bid, less its stated discounts for the farms actually awarded upwind.
