@@ -45,7 +45,6 @@ The owner hasn't settled this. It says what was decided for now.
 - A bid that arrives exactly at `closes_at` is too late.
 - An outage never extends bidding, or a hold. If it outlasts a hold, the auction is decided as soon
   as the server is back.
-- A closing is timed, for a hold, from when the write that saves it begins.
 - The end of a hold is saved, so setting the clock back doesn't bring the hold back.
 - A closed auction can be cancelled until its awards are published, and never after, even if the site
   has lost its permit. The agency has seen no bid by then, though it may guess at them from the delay.

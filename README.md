@@ -124,7 +124,8 @@ has this field, which a restart doesn't move:
 
 **An outage that's over by a minute after `closes_at` causes no hold,** however long it kept bids
 out. The server needs a moment to start or to try a write again, so one that ends in the last second
-or so of that minute may still cause one.
+or so of that minute may still cause one. A closing is timed from when the write that saves it
+begins, so a disk that only hangs during that write causes none.
 
 Data from before holds still opens. But once an auction is held in it, an older release won't start
 on it.
