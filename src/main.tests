@@ -31,24 +31,25 @@ fn renew_password(client: TestClient) -> TestClient {
   as_user(client.name).with_login(change_password(client, password, password))
 }
 
-const outer_bank = `
+// The README's auction. B loses 18% to A, and C loses 18% to B and 6% to A.
+const readme_terms = `
   {
     "title": "Outer Bank", "closes_at": "2027-03-01T10:00:00Z",
-    "step_percent": 5, "reserve": 50, "plot_limit": 2,
+    "step_percent": 5, "reserve": 50, "plot_limit": 3,
     "site": {
       "plots": [
-        {"name": "west", "east": 0, "north": 0},
-        {"name": "middle", "east": 1000, "north": 0},
-        {"name": "east", "east": 2000, "north": 0}
+        {"name": "A", "east": 0, "north": 0},
+        {"name": "B", "east": 1000, "north": 0},
+        {"name": "C", "east": 2000, "north": 0}
       ],
-      "wind_from": {"w": 100},
-      "wake": {"loss_percent": 20, "reach": 2500}
+      "wind_from": {"w": 75, "n": 25},
+      "wake": {"loss_percent": 40, "reach": 2500}
     }
   }
   `
 
 // Announces an auction, and returns its path.
-fn announce(agency: TestClient, terms: Str = outer_bank) -> Text {
+fn announce(agency: TestClient, terms: Str = readme_terms) -> Text {
   "/auctions/{agency.post("/auctions", terms).text_at("id")}"
 }
 
@@ -64,9 +65,9 @@ fn bid(developer: TestClient, auction: Str, offers: List<Offer>) -> Reply {
 
 test "only the agency can announce an auction" with scenarios {
   with_server(() => {
-    expect anonymous().post("/auctions", outer_bank).status() == 401
-    expect sign_up("ann").post("/auctions", outer_bank).status() == 403
-    expect log_in("agency").post("/auctions", outer_bank).status() == 201
+    expect anonymous().post("/auctions", readme_terms).status() == 401
+    expect sign_up("gale").post("/auctions", readme_terms).status() == 403
+    expect log_in("agency").post("/auctions", readme_terms).status() == 201
   })
 }
 
@@ -78,15 +79,15 @@ test "terms that make no sense are refused" with scenarios {
       (`"reserve": 50`, `"reserve": -1`),
       (`"reserve": 50`, `"reserve": 50.001`),
       (`"step_percent": 5`, `"step_percent": 0`),
-      (`"plot_limit": 2`, `"plot_limit": 0`),
-      (`"w": 100`, `"w": 99.99`),
-      (`"w": 100`, `"w": 100, "nnw": 5`),
-      (`"name": "middle"`, `"name": "west"`),
+      (`"plot_limit": 3`, `"plot_limit": 0`),
+      (`"w": 75`, `"w": 74.99`),
+      (`"w": 75`, `"w": 75, "nnw": 5`),
+      (`"name": "B"`, `"name": "A"`),
       (`"east": 1000`, `"east": 0`),
       (`"reach": 2500`, `"reach": 0`),
     ]
     for (right, wrong) in mistakes {
-      expect agency.post("/auctions", outer_bank.replace(right, wrong)).status() == 400
+      expect agency.post("/auctions", readme_terms.replace(right, wrong)).status() == 400
     }
   })
 }
@@ -95,8 +96,7 @@ test "anyone can see the terms, and what each farm would take from each plot" wi
   with_server(() => {
     auction = anonymous().get(announce(log_in("agency")))
     expect auction.json_at("terms.reserve") == "50.00" and auction.int_at("shadows.size") == 3
-    expect auction.json_at("shadows.0")
-      == `{"plot":"middle","upwind_plot":"west","lost_percent":12.00}`
+    expect auction.json_at("shadows.0") == `{"plot":"B","upwind_plot":"A","lost_percent":18.00}`
     expect anonymous().get("/auctions/unknown").status() == 404
   })
 }
@@ -114,20 +114,20 @@ test "auctions are listed in pages, newest first" with scenarios {
 
 test "the agency admits developers, and only it sees who they are" with scenarios {
   with_server(() => {
-    (agency, ann) = (log_in("agency"), sign_up("ann"))
+    (agency, gale) = (log_in("agency"), sign_up("gale"))
     auction = announce(agency)
-    expect ann.put("{auction}/bidders/ann", "").status() == 403
+    expect gale.put("{auction}/bidders/gale", "").status() == 403
     expect agency.put("{auction}/bidders/nobody", "").status() == 404
     expect agency.put("{auction}/bidders/agency", "").text_at("error") == "not_a_developer"
-    for name in ["ann", "ANN"] {
+    for name in ["gale", "GALE"] {
       expect agency.put("{auction}/bidders/{name}", "").status() == 204
     }
 
-    expect agency.get("{auction}/bidders").json_at("bidders") == `["ann"]`
-    expect ann.get("{auction}/bidders").status() == 403
+    expect agency.get("{auction}/bidders").json_at("bidders") == `["gale"]`
+    expect gale.get("{auction}/bidders").status() == 403
 
     wait(1h)
-    expect agency.put("{auction}/bidders/ann", "").text_at("error") == "closed"
+    expect agency.put("{auction}/bidders/gale", "").text_at("error") == "closed"
   })
 }
 
@@ -149,19 +149,19 @@ test "a developer can replace or withdraw its bid until closing" with scenarios 
   with_server(() => {
     agency = log_in("agency")
     auction = announce(agency)
-    ann = admit(agency, auction, "ann")
-    expect bid(ann, auction, [offer("west", 100, 5)]).status() == 204
-    expect ann.delete("{auction}/bid").status() == 204
-    expect ann.get("{auction}/bid").status() == 404
-    expect ann.delete("{auction}/bid").status() == 404
+    gale = admit(agency, auction, "gale")
+    expect bid(gale, auction, [offer("A", 100, 5)]).status() == 204
+    expect gale.delete("{auction}/bid").status() == 204
+    expect gale.get("{auction}/bid").status() == 404
+    expect gale.delete("{auction}/bid").status() == 404
 
-    expect bid(ann, auction, [offer("west", 100, 5)]).status() == 204
-    expect bid(ann, auction, [offer("east", 90.5, 2)]).status() == 204
+    expect bid(gale, auction, [offer("A", 100, 5)]).status() == 204
+    expect bid(gale, auction, [offer("C", 90.5, 2)]).status() == 204
     wait(1h)
-    expect bid(ann, auction, [offer("east", 99, 2)]).text_at("error") == "closed"
-    expect ann.delete("{auction}/bid").text_at("error") == "closed"
-    expect ann.get("{auction}/bid").json_at("offers")
-      == `[{"plot":"east","price":90.50,"discount_per_step":2.00}]`
+    expect bid(gale, auction, [offer("C", 99, 2)]).text_at("error") == "closed"
+    expect gale.delete("{auction}/bid").text_at("error") == "closed"
+    expect gale.get("{auction}/bid").json_at("offers")
+      == `[{"plot":"C","price":90.50,"discount_per_step":2.00}]`
   })
 }
 
@@ -169,41 +169,43 @@ test "a bid takes an admission, and one offer each for plots on the map" with sc
   with_server(() => {
     agency = log_in("agency")
     (auction, other) = (announce(agency), announce(agency))
-    ann = admit(agency, auction, "ann")
-    expect bid(ann, other, [offer("west", 100, 5)]).text_at("error") == "not_admitted"
-    expect bid(ann, auction, [offer("north", 100, 5)]).text_at("error") == "unknown_plot"
-    expect bid(ann, auction, [offer("west", 100, 5), offer("west", 90, 0)]).status() == 400
-    expect bid(ann, auction, []).status() == 400
+    gale = admit(agency, auction, "gale")
+    expect bid(gale, other, [offer("A", 100, 5)]).text_at("error") == "not_admitted"
+    expect bid(gale, auction, [offer("Z", 100, 5)]).text_at("error") == "unknown_plot"
+    expect bid(gale, auction, [offer("A", 100, 5), offer("A", 90, 0)]).status() == 400
+    expect bid(gale, auction, []).status() == 400
 
-    surcharge = `{"offers":[{"plot":"west","price":100,"discount_per_step":-1}]}`
-    expect ann.put("{auction}/bid", surcharge).status() == 400
-    expect ann.get("{auction}/bid").status() == 404
+    surcharge = `{"offers":[{"plot":"A","price":100,"discount_per_step":-1}]}`
+    expect gale.put("{auction}/bid", surcharge).status() == 400
+    expect gale.get("{auction}/bid").status() == 404
   })
 }
 
-test "nobody else can tell that Ann has bid, not even the agency" with scenarios {
+test "nobody else can tell that gale has bid, not even the agency" with scenarios {
   two_worlds.run(with_server, worlds => {
     agency = renew_password(log_in("agency"))
     auction = announce(agency)
-    (ann, bo) = (admit(agency, auction, "ann"), admit(agency, auction, "bo"))
-    _ = worlds.secretly(owner: ann, outsiders: [bo, agency, anonymous()], () => bid(ann, auction, [
-      offer("west", 100, 5),
-    ]))
+    (gale, breeze) = (admit(agency, auction, "gale"), admit(agency, auction, "breeze"))
+    _ = worlds.secretly(
+      owner: gale,
+      outsiders: [breeze, agency, anonymous()],
+      () => bid(gale, auction, [offer("A", 100, 5)]),
+    )
   })
 }
 
-test "no reply to another's write depends on Ann's bid" with scenarios {
+test "no reply to another's write depends on gale's bid" with scenarios {
   two_worlds.run(with_server, worlds => {
     agency = renew_password(log_in("agency"))
     auction = announce(agency)
-    (ann, bo) = (admit(agency, auction, "ann"), admit(agency, auction, "bo"))
-    _ = worlds.secretly(owner: ann, outsiders: [bo, agency], () => {
-      bid(ann, auction, [offer("west", 100, 5)])
+    (gale, breeze) = (admit(agency, auction, "gale"), admit(agency, auction, "breeze"))
+    _ = worlds.secretly(owner: gale, outsiders: [breeze, agency], () => {
+      bid(gale, auction, [offer("A", 100, 5)])
     })
 
-    for price in [99, 100, 101] { _ = bid(bo, auction, [offer("west", Amount(price), 5)]) }
-    _ = bo.delete("{auction}/bid")
-    _ = agency.put("{auction}/bidders/ann", "")
+    for price in [99, 100, 101] { _ = bid(breeze, auction, [offer("A", Amount(price), 5)]) }
+    _ = breeze.delete("{auction}/bid")
+    _ = agency.put("{auction}/bidders/gale", "")
     _ = announce(agency)  // Its id mustn't count the bids.
   })
 }
@@ -223,24 +225,24 @@ test "closing publishes the awards, with the discounts explained and the buffers
   with_server(() => {
     agency = log_in("agency")
     auction = announce(agency)
-    (ann, bo) = (admit(agency, auction, "ann"), admit(agency, auction, "bo"))
-    _ = bid(ann, auction, [offer("middle", 150, 40)])
-    _ = bid(bo, auction, [offer("west", 67.89, 0), offer("east", 120, 7.5)])
+    (gale, breeze) = (admit(agency, auction, "gale"), admit(agency, auction, "breeze"))
+    _ = bid(gale, auction, [offer("B", 150, 40)])
+    _ = bid(breeze, auction, [offer("A", 67.89, 0), offer("C", 120, 7.5)])
     expect anonymous().get(auction).text_at("status") == "open"
     expect agency.get("{auction}/awards").text_at("error") == "not_awarded"
 
     wait(1h)
     expect anonymous().get(auction).text_at("status") == "awarded"
-    expect winners(auction) == "middle ann 150.00, east bo 105.00"
+    expect winners(auction) == "B gale 150.00, C breeze 97.50"
     published = anonymous().get("{auction}/awards")
-    expect published.json_at("revenue") == "255.00"
+    expect published.json_at("revenue") == "247.50"
     expect published.json_at("awards.1")
-      == `{"plot":"east","developer":"bo","bid":120.00,`
-        + `"upwind":[{"plot":"middle","lost_percent":12.00}],"lost_percent":12.00,"steps":2,`
-        + `"discount_per_step":7.50,"discount":15.00,"price":105.00,"explanation":`
-        + `"bo bid 120.00 for east, which loses 12.00% of its wind (12.00% to middle). `
-        + `That is 2 whole steps of 5.00% at 7.50 each, so it gets 15.00 off and pays 105.00."}`
-    expect published.json_at("empty_plots") == `[{"plot":"west","buffer_for":["middle","east"]}]`
+      == `{"plot":"C","developer":"breeze","bid":120.00,`
+        + `"upwind":[{"plot":"B","lost_percent":18.00}],"lost_percent":18.00,"steps":3,`
+        + `"discount_per_step":7.50,"discount":22.50,"price":97.50,"explanation":`
+        + `"breeze bid 120.00 for C, which loses 18.00% of its wind (18.00% to B). `
+        + `That is 3 whole steps of 5.00% at 7.50 each, so it gets 22.50 off and pays 97.50."}`
+    expect published.json_at("empty_plots") == `[{"plot":"A","buffer_for":["B","C"]}]`
     expect not published.contains("67.89")
   })
 }
@@ -253,10 +255,10 @@ test "a developer can be admitted and win under any name that it can sign up wit
     login = json.object().put("name", name).put("password", "a long password").finish()
     developer = as_user(name).with_login(anonymous().post("/join", login))
     expect agency.put("{auction}/bidders/{name.percent_encode()}", "").status() == 204
-    _ = bid(developer, auction, [offer("west", 100, 0)])
+    _ = bid(developer, auction, [offer("A", 100, 0)])
 
     wait(1h)
-    expect winners(auction) == "west {name} 100.00"
+    expect winners(auction) == "A {name} 100.00"
   })
 }
 
@@ -264,14 +266,14 @@ test "each auction counts only its own bids, as they stood at closing" with scen
   with_server(() => {
     agency = log_in("agency")
     (auction, other) = (announce(agency), announce(agency))
-    (ann, bo) = (admit(agency, auction, "ann"), admit(agency, auction, "bo"))
-    _ = bid(ann, auction, [offer("west", 300, 0), offer("east", 300, 0)])
-    _ = bid(ann, auction, [offer("west", 100, 0)])
-    _ = bid(bo, auction, [offer("west", 200, 0)])
-    _ = bo.delete("{auction}/bid")
+    (gale, breeze) = (admit(agency, auction, "gale"), admit(agency, auction, "breeze"))
+    _ = bid(gale, auction, [offer("A", 300, 0), offer("C", 300, 0)])
+    _ = bid(gale, auction, [offer("A", 100, 0)])
+    _ = bid(breeze, auction, [offer("A", 200, 0)])
+    _ = breeze.delete("{auction}/bid")
 
     wait(1h)
-    expect winners(auction) == "west ann 100.00" and winners(other) == ""
+    expect winners(auction) == "A gale 100.00" and winners(other) == ""
   })
 }
 
@@ -280,12 +282,12 @@ test "a tie goes to the earlier bid, and replacing a bid gives up its place" wit
   with_server(() => {
     agency = log_in("agency")
     auction = announce(agency)
-    (ann, bo) = (admit(agency, auction, "ann"), admit(agency, auction, "bo"))
-    for developer in [bo, ann] { _ = bid(developer, auction, [offer("west", 100, 0)]) }
-    if is_replaced { _ = bid(bo, auction, [offer("west", 100, 1)]) }
+    (gale, breeze) = (admit(agency, auction, "gale"), admit(agency, auction, "breeze"))
+    for developer in [breeze, gale] { _ = bid(developer, auction, [offer("A", 100, 0)]) }
+    if is_replaced { _ = bid(breeze, auction, [offer("A", 100, 1)]) }
 
     wait(1h)
-    expect winners(auction) == if is_replaced { "west ann 100.00" } else { "west bo 100.00" }
+    expect winners(auction) == if is_replaced { "A gale 100.00" } else { "A breeze 100.00" }
   })
 }
 
@@ -294,18 +296,18 @@ test "a tie goes to the earlier bid, even if the clock is set back between the t
   with_server(() => {
     agency = log_in("agency")
     auction = announce(agency)
-    (ann, bo) = (admit(agency, auction, "ann"), admit(agency, auction, "bo"))
+    (gale, breeze) = (admit(agency, auction, "gale"), admit(agency, auction, "breeze"))
     wait(30m)
-    expect bid(bo, auction, [offer("west", 100, 0)]).status() == 204
+    expect bid(breeze, auction, [offer("A", 100, 0)]).status() == 204
     move_clock(-20m)
     if is_restarted {
       scenarios.kill()
       scenarios.start([])
     }
 
-    expect bid(ann, auction, [offer("west", 100, 0)]).status() == 204
+    expect bid(gale, auction, [offer("A", 100, 0)]).status() == 204
     wait(1h)
-    expect winners(auction) == "west bo 100.00"
+    expect winners(auction) == "A breeze 100.00"
   })
 }
 
@@ -313,80 +315,64 @@ test "setting the clock back doesn't reopen an auction" with scenarios {
   with_server(() => {
     agency = log_in("agency")
     auction = announce(agency)
-    ann = admit(agency, auction, "ann")
+    gale = admit(agency, auction, "gale")
     wait(1h)
     move_clock(-30m)
-    expect bid(ann, auction, [offer("west", 100, 0)]).text_at("error") == "closed"
+    expect bid(gale, auction, [offer("A", 100, 0)]).text_at("error") == "closed"
   })
 }
 
 // two_worlds only tries a write that it has seen work, and an awarded auction can't be cancelled.
 fn cancel_another_auction(agency: TestClient) {
-  expect cancel(agency, announce(agency, outer_bank.replace("T10:00", "T12:00"))).status() == 200
+  expect cancel(agency, announce(agency, readme_terms.replace("T10:00", "T12:00"))).status() == 200
 }
 
 test "a losing bid stays secret after the awards" with scenarios {
   two_worlds.run(with_server, worlds => {
     agency = renew_password(log_in("agency"))
     auction = announce(agency)
-    (ann, bo) = (admit(agency, auction, "ann"), admit(agency, auction, "bo"))
-    _ = bid(bo, auction, [offer("west", 150, 5)])
-    _ = bo.delete("{auction}/bid")
-    _ = bid(bo, auction, [offer("west", 200, 5)])
-    _ = worlds.secretly(owner: ann, outsiders: [bo, agency, anonymous()], () => bid(ann, auction, [
-      offer("west", 100, 5),
-      offer("east", 49, 0),
-    ]))
+    (gale, breeze) = (admit(agency, auction, "gale"), admit(agency, auction, "breeze"))
+    _ = bid(breeze, auction, [offer("A", 150, 5)])
+    _ = breeze.delete("{auction}/bid")
+    _ = bid(breeze, auction, [offer("A", 200, 5)])
+    _ = worlds.secretly(
+      owner: gale,
+      outsiders: [breeze, agency, anonymous()],
+      () => bid(gale, auction, [offer("A", 100, 5), offer("C", 49, 0)]),
+    )
 
     wait(1h)
-    expect winners(auction) == "west bo 200.00"
+    expect winners(auction) == "A breeze 200.00"
     cancel_another_auction(agency)
   })
 }
 
 test "a winner's other offers stay secret, whatever made them lose" with scenarios {
   (losing, limit) = each(
-    (offer("middle", 120, 3), "2"),  // Bo bids more.
-    (offer("east", 55, 2), "2"),     // Its discount takes it below the reserve.
-    (offer("east", 90, 0), "1"),     // Ann is at her limit.
+    (offer("B", 120, 3), "2"),  // Breeze bids more.
+    (offer("C", 55, 2), "2"),   // Its discount takes it below the reserve.
+    (offer("C", 90, 0), "1"),   // Gale is at its limit.
   )
-  terms = outer_bank.replace(`"plot_limit": 2`, `"plot_limit": ` + limit)
+  terms = readme_terms.replace(`"plot_limit": 3`, `"plot_limit": ` + limit)
   two_worlds.run(with_server, worlds => {
     agency = renew_password(log_in("agency"))
     auction = announce(agency, terms)
-    (ann, bo) = (admit(agency, auction, "ann"), admit(agency, auction, "bo"))
+    (gale, breeze) = (admit(agency, auction, "gale"), admit(agency, auction, "breeze"))
     _ = worlds.secretly_either(
-      owner: ann,
-      outsiders: [bo, agency, anonymous()],
-      () => bid(ann, auction, [losing, offer("west", 100, 5)]),
-      () => bid(ann, auction, [offer("west", 100, 5)]),
+      owner: gale,
+      outsiders: [breeze, agency, anonymous()],
+      () => bid(gale, auction, [losing, offer("A", 100, 5)]),
+      () => bid(gale, auction, [offer("A", 100, 5)]),
     )
-    _ = bid(bo, auction, [losing])
-    _ = bo.delete("{auction}/bid")
-    _ = bid(bo, auction, [offer("middle", 150, 1)])
+    _ = bid(breeze, auction, [losing])
+    _ = breeze.delete("{auction}/bid")
+    _ = bid(breeze, auction, [offer("B", 150, 1)])
 
     wait(1h)
-    expect winners(auction) == "west ann 100.00, middle bo 148.00"
+    expect winners(auction) == "A gale 100.00, B breeze 147.00"
     cancel_another_auction(agency)
   })
 }
-
-// The README's auction. B loses 18% to A, and C loses 18% to B and 6% to A.
-const readme_terms = `
-  {
-    "title": "Outer Bank", "closes_at": "2027-03-01T10:00:00Z",
-    "step_percent": 5, "reserve": 50, "plot_limit": 3,
-    "site": {
-      "plots": [
-        {"name": "A", "east": 0, "north": 0},
-        {"name": "B", "east": 1000, "north": 0},
-        {"name": "C", "east": 2000, "north": 0}
-      ],
-      "wind_from": {"w": 75, "n": 25},
-      "wake": {"loss_percent": 40, "reach": 2500}
-    }
-  }
-  `
 
 // Returns a bid's JSON. `conditions` has any members beside `offers`.
 fn bid_of(offers: List<Offer>, conditions: Str = "") -> Text {
@@ -484,7 +470,7 @@ fn malformed_bids() -> List<(Text, Text)> {
 test "a malformed condition is refused, and the earlier bid keeps its place" with scenarios {
   with_server(() => {
     agency = log_in("agency")
-    auction = announce(agency, readme_terms)
+    auction = announce(agency)
     (gale, breeze) = (admit(agency, auction, "gale"), admit(agency, auction, "breeze"))
     expect gale.put("{auction}/bid", bid_of(three_offers, `"one_of": [["A", "B"]]`)).status() == 204
     sealed = gale.get("{auction}/bid").body
@@ -523,7 +509,7 @@ test "max_lost_percent counts the developer's own farms" with scenarios {
 test "a winner's max_lost_percent is shown to nobody else" with scenarios {
   two_worlds.run(with_server, worlds => {
     agency = renew_password(log_in("agency"))
-    auction = announce(agency, readme_terms)
+    auction = announce(agency)
     (gale, breeze) = (admit(agency, auction, "gale"), admit(agency, auction, "breeze"))
     _ = worlds.secretly_either(
       owner: gale,
@@ -545,7 +531,7 @@ test "a winner's max_plots and one_of are shown to nobody else" with scenarios {
   conditions = each(`"max_plots": 2`, `"one_of": [["A", "B"]]`)
   two_worlds.run(with_server, worlds => {
     agency = renew_password(log_in("agency"))
-    auction = announce(agency, readme_terms)
+    auction = announce(agency)
     (gale, breeze) = (admit(agency, auction, "gale"), admit(agency, auction, "breeze"))
     _ = worlds.secretly_either(
       owner: gale,
@@ -566,7 +552,7 @@ test "a winner's max_plots and one_of are shown to nobody else" with scenarios {
 test "only its developer reads a max_lost_percent, before and after closing" with scenarios {
   with_server(() => {
     agency = log_in("agency")
-    auction = announce(agency, readme_terms)
+    auction = announce(agency)
     (gale, breeze) = (admit(agency, auction, "gale"), admit(agency, auction, "breeze"))
     _ = bid(gale, auction, [offer("C", 300, 10, max_lost_percent: 7.77)])
     _ = bid(breeze, auction, [offer("A", 100, 0), offer("B", 120, 0)])
@@ -588,7 +574,7 @@ test "only its developer reads a max_lost_percent, before and after closing" wit
 test "a developer reads back just the conditions that its latest bid set" with scenarios {
   with_server(() => {
     agency = log_in("agency")
-    auction = announce(agency, readme_terms)
+    auction = announce(agency)
     gale = admit(agency, auction, "gale")
     offers: List<Offer> = [offer("A", 200, 0), offer("B", 190, 0)]
     picky: List<Offer> = [offer("A", 200, 0, max_lost_percent: 0), offers[1]]
@@ -617,13 +603,13 @@ fn bid_at_once(developers: [TestClient], auction: Str, spacing: Duration) -> Lis
   })
 }
 
-const plot_names: List<Text> = ["west", "middle", "east"]
+const plot_names: List<Text> = ["A", "B", "C"]
 
 test "a bid that races with closing counts exactly if it was accepted" with scenarios {
   with_server(() => {
     agency = log_in("agency")
     auction = announce(agency)
-    developers = ["ann", "bo", "cy"].map(name => admit(agency, auction, name))
+    developers = ["gale", "breeze", "squall"].map(name => admit(agency, auction, name))
     wait(time_to_closing(auction) - 1s - 1ms)
     replies = simulate(only: [], () => bid_at_once(developers, auction, spacing: 1s))
 
@@ -639,7 +625,7 @@ test "whatever fails during bidding, an accepted bid counts" with scenarios {
   with_server(() => {
     agency = log_in("agency")
     auction = announce(agency)
-    developers = ["ann", "bo", "cy"].map(name => admit(agency, auction, name))
+    developers = ["gale", "breeze", "squall"].map(name => admit(agency, auction, name))
     replies = simulate(() => bid_at_once(developers, auction, spacing: 0s))
 
     wait(time_to_closing(auction) + 1s)  // A fault may have set the clock back.
@@ -653,12 +639,12 @@ test "whatever fails during closing, the same awards are published" with scenari
   with_server(() => {
     agency = log_in("agency")
     auction = announce(agency)
-    _ = bid(admit(agency, auction, "ann"), auction, [offer("west", 100, 1), offer("middle", 90, 1)])
+    _ = bid(admit(agency, auction, "gale"), auction, [offer("A", 100, 1), offer("B", 90, 1)])
     wait(time_to_closing(auction) - 1s)
     simulate(() => wait(3s))
 
     wait(15m)
-    expect winners(auction) == "west ann 100.00, middle ann 88.00"
+    expect winners(auction) == "A gale 100.00, B gale 87.00"
   })
 }
 
@@ -674,7 +660,7 @@ const gale_offers: List<Offer> = [offer("A", 200, 20), offer("B", 80, 10), offer
 // Announces the README's auction, in which gale bids. Returns the agency, gale and its path.
 fn auction_with_a_bid() -> (TestClient, TestClient, Text) {
   agency = log_in("agency")
-  auction = announce(agency, readme_terms)
+  auction = announce(agency)
   gale = admit(agency, auction, "gale")
   expect bid(gale, auction, gale_offers).status() == 204
   (agency, gale, auction)
@@ -688,7 +674,7 @@ test "the agency cancels an auction in public, whether or not anyone has bid" wi
   has_bid = each(true, false)
   with_server(() => {
     agency = log_in("agency")
-    auction = announce(agency, readme_terms)
+    auction = announce(agency)
     gale = admit(agency, auction, "gale")
     if has_bid { expect bid(gale, auction, gale_offers).status() == 204 }
     expect not anonymous().get(auction).contains("cancellation")
@@ -762,7 +748,7 @@ test "a cancelled auction awards nothing, and one that closes with it is unaffec
 test "a request to cancel takes the agency, a known auction and a good reason" with scenarios {
   with_server(() => {
     agency = log_in("agency")
-    auction = announce(agency, readme_terms)
+    auction = announce(agency)
     gale = admit(agency, auction, "gale")
     expect cancel(anonymous(), auction).status() == 401
     expect cancel(gale, auction).status() == 403
@@ -814,7 +800,7 @@ test "nothing carries over from a cancelled auction to a new one" with scenarios
   with_server(() => {
     (agency, gale, cancelled) = auction_with_a_bid()
     expect cancel(agency, cancelled).status() == 200
-    auction = announce(agency, readme_terms)
+    auction = announce(agency)
     expect auction != cancelled and anonymous().get(auction).text_at("status") == "open"
     expect agency.get("{auction}/bidders").json_at("bidders") == "[]"
     expect gale.get("{auction}/bid").status() == 404
@@ -838,7 +824,7 @@ test "an auction can't be cancelled once its awards are published" with scenario
 test "a bid stays secret when its auction is cancelled" with scenarios {
   two_worlds.run(with_server, worlds => {
     agency = renew_password(log_in("agency"))
-    auction = announce(agency, readme_terms)
+    auction = announce(agency)
     (gale, breeze) = (admit(agency, auction, "gale"), admit(agency, auction, "breeze"))
     _ = worlds.secretly(owner: gale, outsiders: [breeze, agency, anonymous()], () => {
       bid(gale, auction, gale_offers)
@@ -855,7 +841,7 @@ test "of two cancellations that race with a bid, one is saved, and the bid only 
     with scenarios {
   with_server(() => {
     agency = log_in("agency")
-    auction = announce(agency, readme_terms)
+    auction = announce(agency)
     gale = admit(agency, auction, "gale")
     replies = simulate(only: [], () => tasks.map_index(3, at => {
       if at == 2 { bid(gale, auction, gale_offers) } else { cancel(agency, auction, "Reason {at}") }
@@ -941,7 +927,7 @@ test "a refused change of password changes nothing" with scenarios {
     (first, second) = (sign_up("gale"), log_in("gale"))
     expect change_password(anonymous(), "gale password", "a new password").status() == 401
     for weak in ["short", "password"] {
-      expect anonymous().post("/join", "name=bo&password={weak}", :form).status() == 400
+      expect anonymous().post("/join", "name=breeze&password={weak}", :form).status() == 400
       expect change_password(first, "gale password", weak).status() == 400
     }
 
@@ -989,7 +975,7 @@ test "only a start that creates an agency account shuts out the earlier one" wit
     expect try_login("agency", "a new password").status() == 200
 
     scenarios.start(["AGENCY_NAME=gale"])
-    other = announce(agency, readme_terms)
+    other = announce(agency)
     expect gale.post("/auctions", readme_terms).status() == 403
 
     for (name, target) in [("agency2", auction), ("agency", other)] {
@@ -1164,7 +1150,7 @@ fn held_until(auction: Str) -> Moment? {
 
 // Announces the README's auction, in which gale bids 200 for A and breeze is admitted.
 fn announce_to_both(agency: TestClient, gale: TestClient) -> Text {
-  auction = announce(agency, readme_terms)
+  auction = announce(agency)
   for name in ["gale", "breeze"] {
     expect agency.put("{auction}/bidders/{name}", "").status() == 204
   }
@@ -1469,16 +1455,16 @@ test "saved auctions with such texts still open and work" with scenarios {
 // The tests below find each route by themselves, starting from this developer.
 fn set_up_developer(name: Str) -> Customer {
   agency = log_in("agency")
-  fourth_plot = `"plots": [{"name": "north", "east": 0, "north": 1000},`
-  auction = announce(agency, outer_bank.replace(`"plots": [`, fourth_plot))
+  fourth_plot = `"plots": [{"name": "D", "east": 0, "north": 1000},`
+  auction = announce(agency, readme_terms.replace(`"plots": [`, fourth_plot))
   developer = renew_password(admit(agency, auction, name))
   offers: List<Offer> = [
-    offer("west", 100, 5),
-    offer("middle", 80, 10, max_lost_percent: 12),
-    offer("east", 70, 0),
-    offer("north", 60, 0),
+    offer("A", 100, 5),
+    offer("B", 80, 10, max_lost_percent: 18),
+    offer("C", 70, 0),
+    offer("D", 60, 0),
   ]
-  conditions = `"max_plots": 2, "one_of": [["west", "north"], ["middle", "east"]]`
+  conditions = `"max_plots": 2, "one_of": [["A", "D"], ["B", "C"]]`
   _ = developer.put("{auction}/bid", bid_of(offers, conditions))
   Customer {
     people: [developer],
