@@ -48,19 +48,27 @@ const readme_terms = `
   }
   `
 
-// Announces an auction, and returns its path.
-fn announce(agency: TestClient, terms: Str = readme_terms) -> Text {
-  "/auctions/{agency.post("/auctions", terms).text_at("id")}"
+fn admit(client: TestClient, auction: Str, name: Str) -> Reply {
+  client.put("{auction}/bidders/{name.percent_encode()}", "")
 }
 
-fn admit(agency: TestClient, auction: Str, name: Str) -> TestClient {
-  developer = sign_up(name)
-  expect agency.put("{auction}/bidders/{name}", "").status() == 204
-  developer
+// Announces an auction, admits these developers to it, and returns its path.
+fn announce(agency: TestClient, bidders: [TestClient] = [], terms: Str = readme_terms) -> Text {
+  auction = "/auctions/{agency.post("/auctions", terms).text_at("id")}"
+  for bidder in bidders { expect admit(agency, auction, bidder.name).status() == 204 }
+  auction
 }
 
-fn bid(developer: TestClient, auction: Str, offers: List<Offer>) -> Reply {
-  developer.put("{auction}/bid", json.object().put("offers", offers).finish())
+// Returns the agency, gale, breeze, and the path of an auction to which both are admitted.
+fn set_up_auction(terms: Str = readme_terms) -> (TestClient, TestClient, TestClient, Text) {
+  (agency, gale, breeze) = (log_in("agency"), sign_up("gale"), sign_up("breeze"))
+  (agency, gale, breeze, announce(agency, [gale, breeze], terms))
+}
+
+// `conditions` has any members of the bid's JSON beside `offers`.
+fn bid(developer: TestClient, auction: Str, offers: List<Offer>, conditions: Str = "") -> Reply {
+  comma = if conditions.is_empty() { "" } else { "," }
+  developer.put("{auction}/bid", `{"offers":` + json.encode(offers) + comma + conditions + "}")
 }
 
 test "only the agency can announce an auction" with scenarios {
@@ -116,18 +124,16 @@ test "the agency admits developers, and only it sees who they are" with scenario
   with_server(() => {
     (agency, gale) = (log_in("agency"), sign_up("gale"))
     auction = announce(agency)
-    expect gale.put("{auction}/bidders/gale", "").status() == 403
-    expect agency.put("{auction}/bidders/nobody", "").status() == 404
-    expect agency.put("{auction}/bidders/agency", "").text_at("error") == "not_a_developer"
-    for name in ["gale", "GALE"] {
-      expect agency.put("{auction}/bidders/{name}", "").status() == 204
-    }
+    expect admit(gale, auction, "gale").status() == 403
+    expect admit(agency, auction, "nobody").status() == 404
+    expect admit(agency, auction, "agency").text_at("error") == "not_a_developer"
+    for name in ["gale", "GALE"] { expect admit(agency, auction, name).status() == 204 }
 
     expect agency.get("{auction}/bidders").json_at("bidders") == `["gale"]`
     expect gale.get("{auction}/bidders").status() == 403
 
     wait(1h)
-    expect agency.put("{auction}/bidders/gale", "").text_at("error") == "closed"
+    expect admit(agency, auction, "gale").text_at("error") == "closed"
   })
 }
 
@@ -137,7 +143,7 @@ test "an auction admits at most 100 bidders" with scenarios {
     auction = announce(agency)
     for number in 1..=101 {
       _ = sign_up("firm{number}")
-      status = agency.put("{auction}/bidders/firm{number}", "").status()
+      status = admit(agency, auction, "firm{number}").status()
       expect status == if number <= 100 { 204 } else { 409 }
     }
 
@@ -147,9 +153,7 @@ test "an auction admits at most 100 bidders" with scenarios {
 
 test "a developer can replace or withdraw its bid until closing" with scenarios {
   with_server(() => {
-    agency = log_in("agency")
-    auction = announce(agency)
-    gale = admit(agency, auction, "gale")
+    (_, gale, _, auction) = set_up_auction()
     expect bid(gale, auction, [offer("A", 100, 5)]).status() == 204
     expect gale.delete("{auction}/bid").status() == 204
     expect gale.get("{auction}/bid").status() == 404
@@ -167,9 +171,8 @@ test "a developer can replace or withdraw its bid until closing" with scenarios 
 
 test "a bid takes an admission, and one offer each for plots on the map" with scenarios {
   with_server(() => {
-    agency = log_in("agency")
-    (auction, other) = (announce(agency), announce(agency))
-    gale = admit(agency, auction, "gale")
+    (agency, gale, _, auction) = set_up_auction()
+    other = announce(agency)
     expect bid(gale, other, [offer("A", 100, 5)]).text_at("error") == "not_admitted"
     expect bid(gale, auction, [offer("Z", 100, 5)]).text_at("error") == "unknown_plot"
     expect bid(gale, auction, [offer("A", 100, 5), offer("A", 90, 0)]).status() == 400
@@ -183,9 +186,8 @@ test "a bid takes an admission, and one offer each for plots on the map" with sc
 
 test "nobody else can tell that gale has bid, not even the agency" with scenarios {
   two_worlds.run(with_server, worlds => {
-    agency = renew_password(log_in("agency"))
-    auction = announce(agency)
-    (gale, breeze) = (admit(agency, auction, "gale"), admit(agency, auction, "breeze"))
+    (first_agency, gale, breeze, auction) = set_up_auction()
+    agency = renew_password(first_agency)
     _ = worlds.secretly(
       owner: gale,
       outsiders: [breeze, agency, anonymous()],
@@ -196,16 +198,15 @@ test "nobody else can tell that gale has bid, not even the agency" with scenario
 
 test "no reply to another's write depends on gale's bid" with scenarios {
   two_worlds.run(with_server, worlds => {
-    agency = renew_password(log_in("agency"))
-    auction = announce(agency)
-    (gale, breeze) = (admit(agency, auction, "gale"), admit(agency, auction, "breeze"))
+    (first_agency, gale, breeze, auction) = set_up_auction()
+    agency = renew_password(first_agency)
     _ = worlds.secretly(owner: gale, outsiders: [breeze, agency], () => {
       bid(gale, auction, [offer("A", 100, 5)])
     })
 
     for price in [99, 100, 101] { _ = bid(breeze, auction, [offer("A", Amount(price), 5)]) }
     _ = breeze.delete("{auction}/bid")
-    _ = agency.put("{auction}/bidders/gale", "")
+    _ = admit(agency, auction, "gale")
     _ = announce(agency)  // Its id mustn't count the bids.
   })
 }
@@ -223,9 +224,7 @@ fn winners(auction: Str) -> Text {
 test "closing publishes the awards, with the discounts explained and the buffers named"
     with scenarios {
   with_server(() => {
-    agency = log_in("agency")
-    auction = announce(agency)
-    (gale, breeze) = (admit(agency, auction, "gale"), admit(agency, auction, "breeze"))
+    (agency, gale, breeze, auction) = set_up_auction()
     _ = bid(gale, auction, [offer("B", 150, 40)])
     _ = bid(breeze, auction, [offer("A", 67.89, 0), offer("C", 120, 7.5)])
     expect anonymous().get(auction).text_at("status") == "open"
@@ -254,7 +253,7 @@ test "a developer can be admitted and win under any name that it can sign up wit
     auction = announce(agency)
     login = json.object().put("name", name).put("password", "a long password").finish()
     developer = as_user(name).with_login(anonymous().post("/join", login))
-    expect agency.put("{auction}/bidders/{name.percent_encode()}", "").status() == 204
+    expect admit(agency, auction, name).status() == 204
     _ = bid(developer, auction, [offer("A", 100, 0)])
 
     wait(1h)
@@ -264,9 +263,8 @@ test "a developer can be admitted and win under any name that it can sign up wit
 
 test "each auction counts only its own bids, as they stood at closing" with scenarios {
   with_server(() => {
-    agency = log_in("agency")
-    (auction, other) = (announce(agency), announce(agency))
-    (gale, breeze) = (admit(agency, auction, "gale"), admit(agency, auction, "breeze"))
+    (agency, gale, breeze, auction) = set_up_auction()
+    other = announce(agency)
     _ = bid(gale, auction, [offer("A", 300, 0), offer("C", 300, 0)])
     _ = bid(gale, auction, [offer("A", 100, 0)])
     _ = bid(breeze, auction, [offer("A", 200, 0)])
@@ -280,9 +278,7 @@ test "each auction counts only its own bids, as they stood at closing" with scen
 test "a tie goes to the earlier bid, and replacing a bid gives up its place" with scenarios {
   is_replaced = each(false, true)
   with_server(() => {
-    agency = log_in("agency")
-    auction = announce(agency)
-    (gale, breeze) = (admit(agency, auction, "gale"), admit(agency, auction, "breeze"))
+    (_, gale, breeze, auction) = set_up_auction()
     for developer in [breeze, gale] { _ = bid(developer, auction, [offer("A", 100, 0)]) }
     if is_replaced { _ = bid(breeze, auction, [offer("A", 100, 1)]) }
 
@@ -294,9 +290,7 @@ test "a tie goes to the earlier bid, and replacing a bid gives up its place" wit
 test "a tie goes to the earlier bid, even if the clock is set back between the two" with scenarios {
   is_restarted = each(false, true)
   with_server(() => {
-    agency = log_in("agency")
-    auction = announce(agency)
-    (gale, breeze) = (admit(agency, auction, "gale"), admit(agency, auction, "breeze"))
+    (_, gale, breeze, auction) = set_up_auction()
     wait(30m)
     expect bid(breeze, auction, [offer("A", 100, 0)]).status() == 204
     move_clock(-20m)
@@ -313,9 +307,7 @@ test "a tie goes to the earlier bid, even if the clock is set back between the t
 
 test "setting the clock back doesn't reopen an auction" with scenarios {
   with_server(() => {
-    agency = log_in("agency")
-    auction = announce(agency)
-    gale = admit(agency, auction, "gale")
+    (_, gale, _, auction) = set_up_auction()
     wait(1h)
     move_clock(-30m)
     expect bid(gale, auction, [offer("A", 100, 0)]).text_at("error") == "closed"
@@ -324,14 +316,14 @@ test "setting the clock back doesn't reopen an auction" with scenarios {
 
 // two_worlds only tries a write that it has seen work, and an awarded auction can't be cancelled.
 fn cancel_another_auction(agency: TestClient) {
-  expect cancel(agency, announce(agency, readme_terms.replace("T10:00", "T12:00"))).status() == 200
+  expect cancel(agency, announce(agency, terms: readme_terms.replace("T10:00", "T12:00"))).status()
+    == 200
 }
 
 test "a losing bid stays secret after the awards" with scenarios {
   two_worlds.run(with_server, worlds => {
-    agency = renew_password(log_in("agency"))
-    auction = announce(agency)
-    (gale, breeze) = (admit(agency, auction, "gale"), admit(agency, auction, "breeze"))
+    (first_agency, gale, breeze, auction) = set_up_auction()
+    agency = renew_password(first_agency)
     _ = bid(breeze, auction, [offer("A", 150, 5)])
     _ = breeze.delete("{auction}/bid")
     _ = bid(breeze, auction, [offer("A", 200, 5)])
@@ -355,9 +347,8 @@ test "a winner's other offers stay secret, whatever made them lose" with scenari
   )
   terms = readme_terms.replace(`"plot_limit": 3`, `"plot_limit": ` + limit)
   two_worlds.run(with_server, worlds => {
-    agency = renew_password(log_in("agency"))
-    auction = announce(agency, terms)
-    (gale, breeze) = (admit(agency, auction, "gale"), admit(agency, auction, "breeze"))
+    (first_agency, gale, breeze, auction) = set_up_auction(terms)
+    agency = renew_password(first_agency)
     _ = worlds.secretly_either(
       owner: gale,
       outsiders: [breeze, agency, anonymous()],
@@ -374,45 +365,34 @@ test "a winner's other offers stay secret, whatever made them lose" with scenari
   })
 }
 
-// Returns a bid's JSON. `conditions` has any members beside `offers`.
-fn bid_of(offers: List<Offer>, conditions: Str = "") -> Text {
-  comma = if conditions.is_empty() { "" } else { "," }
-  `{"offers":` + json.encode(offers) + comma + conditions + "}"
-}
-
-// Gale seals each of its bids in turn, and then breeze does. Returns the winners and the revenue.
-fn outcome_of(gale_bids: List<Text>, breeze_bids: List<Text>, terms: Str = readme_terms) -> Text {
-  agency = log_in("agency")
-  auction = announce(agency, terms)
-  for (name, bodies) in [("gale", gale_bids), ("breeze", breeze_bids)] {
-    developer = admit(agency, auction, name)
-    for body in bodies { expect developer.put("{auction}/bid", body).status() == 204 }
-  }
-
+// Waits until after closing, and returns the winners and the revenue.
+fn outcome_of(auction: Str) -> Text {
   wait(1h)
   "{winners(auction)}: {anonymous().get("{auction}/awards").json_at("revenue")}"
 }
 
 test "max_plots can give a developer its second choice, until the bid is replaced" with scenarios {
   offers: List<Offer> = [offer("A", 200, 0), offer("C", 190, 10)]
-  just_one = bid_of(offers, `"max_plots": 1`)
-  breeze = bid_of([offer("A", 170, 0)])
-  is_replaced = each(false, true)
+  (is_replaced, expected) = each(
+    (false, "A breeze 170.00, C gale 180.00: 350.00"),
+    (true, "A gale 200.00, C gale 180.00: 380.00"),
+  )
   with_server(() => {
-    if is_replaced {
-      expect outcome_of([just_one, bid_of(offers)], [breeze])
-        == "A gale 200.00, C gale 180.00: 380.00"
-    } else {
-      expect outcome_of([just_one], [breeze]) == "A breeze 170.00, C gale 180.00: 350.00"
-    }
+    (_, gale, breeze, auction) = set_up_auction()
+    expect bid(gale, auction, offers, `"max_plots": 1`).status() == 204
+    if is_replaced { expect bid(gale, auction, offers).status() == 204 }
+    expect bid(breeze, auction, [offer("A", 170, 0)]).status() == 204
+    expect outcome_of(auction) == expected
   })
 }
 
 test "max_plots may be above the published limit, which still applies" with scenarios {
-  terms = readme_terms.replace(`"plot_limit": 3`, `"plot_limit": 2`)
-  gale = bid_of([offer("A", 200, 0), offer("B", 190, 0), offer("C", 180, 0)], `"max_plots": 3`)
+  offers: List<Offer> = [offer("A", 200, 0), offer("B", 190, 0), offer("C", 180, 0)]
   with_server(() => {
-    expect outcome_of([gale], [], terms) == "A gale 200.00, B gale 190.00: 390.00"
+    (_, gale, _, auction) =
+      set_up_auction(readme_terms.replace(`"plot_limit": 3`, `"plot_limit": 2`))
+    expect bid(gale, auction, offers, `"max_plots": 3`).status() == 204
+    expect outcome_of(auction) == "A gale 200.00, B gale 190.00: 390.00"
   })
 }
 
@@ -424,30 +404,36 @@ test "a developer wins one plot from a group, and can set max_plots as well" wit
     (`"one_of": [["A", "B"]], "max_plots": 1`, "A breeze 150.00, B gale 190.00: 340.00"),
     (`"one_of": []`, "A gale 200.00, B gale 190.00, C gale 100.00: 490.00"),
   )
-  breeze = bid_of([offer("A", 150, 0)])
   with_server(() => {
-    expect outcome_of([bid_of(three_offers, conditions)], [breeze]) == expected
+    (_, gale, breeze, auction) = set_up_auction()
+    expect bid(gale, auction, three_offers, conditions).status() == 204
+    expect bid(breeze, auction, [offer("A", 150, 0)]).status() == 204
+    expect outcome_of(auction) == expected
   })
 }
 
 test "a tie goes to the earlier bid, as far as its conditions allow" with scenarios {
   offers = ["A", "B", "C"].map(plot => offer(plot, 100, 0))
-  (gale, breeze) = (bid_of(offers, `"one_of": [["A", "B"]]`), bid_of(offers, `"max_plots": 1`))
   with_server(() => {
-    expect outcome_of([gale], [breeze]) == "A gale 100.00, B breeze 100.00, C gale 100.00: 300.00"
+    (_, gale, breeze, auction) = set_up_auction()
+    expect bid(gale, auction, offers, `"one_of": [["A", "B"]]`).status() == 204
+    expect bid(breeze, auction, offers, `"max_plots": 1`).status() == 204
+    expect outcome_of(auction) == "A gale 100.00, B breeze 100.00, C gale 100.00: 300.00"
   })
 }
 
-// Returns bids whose conditions are malformed, each with some words of its refusal.
-fn malformed_bids() -> List<(Text, Text)> {
-  var found = List<(Text, Text)>()
+// Sends bids whose conditions are malformed. Returns each reply, with some words that it should
+// have.
+fn send_malformed_bids(gale: TestClient, auction: Str) -> List<(Reply, Text)> {
+  var replies = List<(Reply, Text)>()
   for most in ["0", "17", "1.5", "null", `"1"`] {
-    found.push((bid_of(three_offers, `"max_plots": ` + most), "max_plots"))
+    replies.push((bid(gale, auction, three_offers, `"max_plots": ` + most), "max_plots"))
   }
 
   for most in ["-1", "100.01", "5.001", "null"] {
-    body = bid_of(three_offers).replace(`"plot":"C"`, `"plot":"C","max_lost_percent":` + most)
-    found.push((body, "max_lost_percent"))
+    offers =
+      json.encode(three_offers).replace(`"plot":"C"`, `"plot":"C","max_lost_percent":` + most)
+    replies.push((gale.put("{auction}/bid", `{"offers":` + offers + "}"), "max_lost_percent"))
   }
 
   one_of_mistakes = [
@@ -460,23 +446,21 @@ fn malformed_bids() -> List<(Text, Text)> {
     ("null", "one_of"),
   ]
   for (groups, words) in one_of_mistakes {
-    found.push((bid_of(three_offers, `"one_of": ` + groups), words))
+    replies.push((bid(gale, auction, three_offers, `"one_of": ` + groups), words))
   }
 
-  found.push((bid_of(three_offers[..2], `"one_of": [["A", "C"]]`), "doesn't offer for"))
-  found
+  without_c = bid(gale, auction, three_offers[..2], `"one_of": [["A", "C"]]`)
+  replies.push((without_c, "doesn't offer for"))
+  replies
 }
 
 test "a malformed condition is refused, and the earlier bid keeps its place" with scenarios {
   with_server(() => {
-    agency = log_in("agency")
-    auction = announce(agency)
-    (gale, breeze) = (admit(agency, auction, "gale"), admit(agency, auction, "breeze"))
-    expect gale.put("{auction}/bid", bid_of(three_offers, `"one_of": [["A", "B"]]`)).status() == 204
+    (_, gale, breeze, auction) = set_up_auction()
+    expect bid(gale, auction, three_offers, `"one_of": [["A", "B"]]`).status() == 204
     sealed = gale.get("{auction}/bid").body
     _ = bid(breeze, auction, [offer("C", 100, 0)])
-    for (body, words) in malformed_bids() {
-      refusal = gale.put("{auction}/bid", body)
+    for (refusal, words) in send_malformed_bids(gale, auction) {
       expect refusal.status() == 400 and refusal.text_at("message").contains(words)
     }
 
@@ -496,21 +480,27 @@ test "a plot stays empty to keep a neighbor within its max_lost_percent" with sc
     (Percentage(5.99), "C gale 300.00: 300.00"),
     (Percentage(24), "A breeze 100.00, B breeze 120.00, C gale 260.00: 480.00"),
   )
-  gale = bid_of([offer("C", 300, 10, max_lost_percent: most)])
-  breeze = bid_of([offer("A", 100, 0), offer("B", 120, 0)])
-  with_server(() => { expect outcome_of([gale], [breeze]) == expected })
+  with_server(() => {
+    (_, gale, breeze, auction) = set_up_auction()
+    expect bid(gale, auction, [offer("C", 300, 10, max_lost_percent: most)]).status() == 204
+    expect bid(breeze, auction, [offer("A", 100, 0), offer("B", 120, 0)]).status() == 204
+    expect outcome_of(auction) == expected
+  })
 }
 
 test "max_lost_percent counts the developer's own farms" with scenarios {
-  gale = bid_of([offer("A", 100, 0), offer("B", 120, 0, max_lost_percent: 17.99)])
-  with_server(() => { expect outcome_of([gale], []) == "B gale 120.00: 120.00" })
+  offers: List<Offer> = [offer("A", 100, 0), offer("B", 120, 0, max_lost_percent: 17.99)]
+  with_server(() => {
+    (_, gale, _, auction) = set_up_auction()
+    expect bid(gale, auction, offers).status() == 204
+    expect outcome_of(auction) == "B gale 120.00: 120.00"
+  })
 }
 
 test "a winner's max_lost_percent is shown to nobody else" with scenarios {
   two_worlds.run(with_server, worlds => {
-    agency = renew_password(log_in("agency"))
-    auction = announce(agency)
-    (gale, breeze) = (admit(agency, auction, "gale"), admit(agency, auction, "breeze"))
+    (first_agency, gale, breeze, auction) = set_up_auction()
+    agency = renew_password(first_agency)
     _ = worlds.secretly_either(
       owner: gale,
       outsiders: [breeze, agency, anonymous()],
@@ -530,16 +520,15 @@ test "a winner's max_lost_percent is shown to nobody else" with scenarios {
 test "a winner's max_plots and one_of are shown to nobody else" with scenarios {
   conditions = each(`"max_plots": 2`, `"one_of": [["A", "B"]]`)
   two_worlds.run(with_server, worlds => {
-    agency = renew_password(log_in("agency"))
-    auction = announce(agency)
-    (gale, breeze) = (admit(agency, auction, "gale"), admit(agency, auction, "breeze"))
+    (first_agency, gale, breeze, auction) = set_up_auction()
+    agency = renew_password(first_agency)
     _ = worlds.secretly_either(
       owner: gale,
       outsiders: [breeze, agency, anonymous()],
-      () => gale.put("{auction}/bid", bid_of(three_offers, conditions)),
-      () => gale.put("{auction}/bid", bid_of(three_offers)),
+      () => bid(gale, auction, three_offers, conditions),
+      () => bid(gale, auction, three_offers),
     )
-    _ = breeze.put("{auction}/bid", bid_of(three_offers, conditions))
+    _ = bid(breeze, auction, three_offers, conditions)
     _ = breeze.delete("{auction}/bid")
     _ = bid(breeze, auction, [offer("A", 250, 0)])
 
@@ -551,9 +540,7 @@ test "a winner's max_plots and one_of are shown to nobody else" with scenarios {
 
 test "only its developer reads a max_lost_percent, before and after closing" with scenarios {
   with_server(() => {
-    agency = log_in("agency")
-    auction = announce(agency)
-    (gale, breeze) = (admit(agency, auction, "gale"), admit(agency, auction, "breeze"))
+    (agency, gale, breeze, auction) = set_up_auction()
     _ = bid(gale, auction, [offer("C", 300, 10, max_lost_percent: 7.77)])
     _ = bid(breeze, auction, [offer("A", 100, 0), offer("B", 120, 0)])
     for status in ["open", "awarded"] {
@@ -573,16 +560,14 @@ test "only its developer reads a max_lost_percent, before and after closing" wit
 
 test "a developer reads back just the conditions that its latest bid set" with scenarios {
   with_server(() => {
-    agency = log_in("agency")
-    auction = announce(agency)
-    gale = admit(agency, auction, "gale")
+    (_, gale, _, auction) = set_up_auction()
     offers: List<Offer> = [offer("A", 200, 0), offer("B", 190, 0)]
     picky: List<Offer> = [offer("A", 200, 0, max_lost_percent: 0), offers[1]]
     conditions = `"max_plots":16,"one_of":[["B","A"]]`
-    expect gale.put("{auction}/bid", bid_of(picky, conditions)).status() == 204
+    expect bid(gale, auction, picky, conditions).status() == 204
     expect gale.get("{auction}/bid").contains(`"offers":` + json.encode(picky) + "," + conditions)
 
-    expect gale.put("{auction}/bid", bid_of(offers)).status() == 204
+    expect bid(gale, auction, offers).status() == 204
     for name in ["max_plots", "one_of", "max_lost_percent"] {
       expect not gale.get("{auction}/bid").contains(name)
     }
@@ -607,9 +592,8 @@ const plot_names: List<Text> = ["A", "B", "C"]
 
 test "a bid that races with closing counts exactly if it was accepted" with scenarios {
   with_server(() => {
-    agency = log_in("agency")
-    auction = announce(agency)
-    developers = ["gale", "breeze", "squall"].map(name => admit(agency, auction, name))
+    developers = ["gale", "breeze", "squall"].map(name => sign_up(name))
+    auction = announce(log_in("agency"), developers)
     wait(time_to_closing(auction) - 1s - 1ms)
     replies = simulate(only: [], () => bid_at_once(developers, auction, spacing: 1s))
 
@@ -623,9 +607,8 @@ test "a bid that races with closing counts exactly if it was accepted" with scen
 
 test "whatever fails during bidding, an accepted bid counts" with scenarios {
   with_server(() => {
-    agency = log_in("agency")
-    auction = announce(agency)
-    developers = ["gale", "breeze", "squall"].map(name => admit(agency, auction, name))
+    developers = ["gale", "breeze", "squall"].map(name => sign_up(name))
+    auction = announce(log_in("agency"), developers)
     replies = simulate(() => bid_at_once(developers, auction, spacing: 0s))
 
     wait(time_to_closing(auction) + 1s)  // A fault may have set the clock back.
@@ -637,9 +620,8 @@ test "whatever fails during bidding, an accepted bid counts" with scenarios {
 
 test "whatever fails during closing, the same awards are published" with scenarios {
   with_server(() => {
-    agency = log_in("agency")
-    auction = announce(agency)
-    _ = bid(admit(agency, auction, "gale"), auction, [offer("A", 100, 1), offer("B", 90, 1)])
+    (_, gale, _, auction) = set_up_auction()
+    _ = bid(gale, auction, [offer("A", 100, 1), offer("B", 90, 1)])
     wait(time_to_closing(auction) - 1s)
     simulate(() => wait(3s))
 
@@ -657,15 +639,6 @@ const shipping_lane = "Plot C is in a shipping lane"
 // The README's first bid.
 const gale_offers: List<Offer> = [offer("A", 200, 20), offer("B", 80, 10), offer("C", 200, 20)]
 
-// Announces the README's auction, in which gale bids. Returns the agency, gale and its path.
-fn auction_with_a_bid() -> (TestClient, TestClient, Text) {
-  agency = log_in("agency")
-  auction = announce(agency)
-  gale = admit(agency, auction, "gale")
-  expect bid(gale, auction, gale_offers).status() == 204
-  (agency, gale, auction)
-}
-
 fn is_conflict(reply: Reply, code: Str) -> Bool {
   reply.status() == 409 and reply.text_at("error") == code
 }
@@ -673,9 +646,7 @@ fn is_conflict(reply: Reply, code: Str) -> Bool {
 test "the agency cancels an auction in public, whether or not anyone has bid" with scenarios {
   has_bid = each(true, false)
   with_server(() => {
-    agency = log_in("agency")
-    auction = announce(agency)
-    gale = admit(agency, auction, "gale")
+    (agency, gale, _, auction) = set_up_auction()
     if has_bid { expect bid(gale, auction, gale_offers).status() == 204 }
     expect not anonymous().get(auction).contains("cancellation")
 
@@ -694,16 +665,17 @@ test "the agency cancels an auction in public, whether or not anyone has bid" wi
 test "a cancelled auction takes no bid or bidder, but still shows those that it had"
     with scenarios {
   with_server(() => {
-    (agency, gale, auction) = auction_with_a_bid()
-    _ = sign_up("breeze")
+    (agency, gale, _) = (log_in("agency"), sign_up("gale"), sign_up("breeze"))
+    auction = announce(agency, [gale])
+    expect bid(gale, auction, gale_offers).status() == 204
     sealed = gale.get("{auction}/bid").body
     expect cancel(agency, auction).status() == 200
     for pause in [0s, 2h] {
       wait(pause)
       expect is_conflict(bid(gale, auction, [offer("A", 300, 0)]), "cancelled")
       expect is_conflict(gale.delete("{auction}/bid"), "cancelled")
-      expect is_conflict(agency.put("{auction}/bidders/breeze", ""), "cancelled")
-      expect is_conflict(agency.put("{auction}/bidders/gale", ""), "cancelled")
+      expect is_conflict(admit(agency, auction, "breeze"), "cancelled")
+      expect is_conflict(admit(agency, auction, "gale"), "cancelled")
       expect is_conflict(anonymous().get("{auction}/awards"), "cancelled")
       expect gale.get("{auction}/bid").body == sealed
       expect agency.get("{auction}/bidders").json_at("bidders") == `["gale"]`
@@ -713,7 +685,8 @@ test "a cancelled auction takes no bid or bidder, but still shows those that it 
 
 test "a cancellation keeps its first reason and time, even after a restart" with scenarios {
   with_server(() => {
-    (agency, _, auction) = auction_with_a_bid()
+    (agency, gale, _, auction) = set_up_auction()
+    expect bid(gale, auction, gale_offers).status() == 204
     first = cancel(agency, auction).body
     wait(1m)
     expect is_conflict(cancel(agency, auction, "Second thoughts"), "cancelled")
@@ -730,11 +703,8 @@ test "a cancelled auction awards nothing, and one that closes with it is unaffec
   with_server(() => {
     (agency, gale) = (log_in("agency"), sign_up("gale"))
     terms = readme_terms.replace("2027-03-01T10:00:00Z", time.format(Clock.now() + 10s))
-    (first, second) = (announce(agency, terms), announce(agency, terms))
-    for auction in [first, second] {
-      expect agency.put("{auction}/bidders/gale", "").status() == 204
-      expect bid(gale, auction, gale_offers).status() == 204
-    }
+    (first, second) = (announce(agency, [gale], terms), announce(agency, [gale], terms))
+    for auction in [first, second] { expect bid(gale, auction, gale_offers).status() == 204 }
 
     expect cancel(agency, first).status() == 200
     wait(11s)
@@ -747,9 +717,7 @@ test "a cancelled auction awards nothing, and one that closes with it is unaffec
 
 test "a request to cancel takes the agency, a known auction and a good reason" with scenarios {
   with_server(() => {
-    agency = log_in("agency")
-    auction = announce(agency)
-    gale = admit(agency, auction, "gale")
+    (agency, gale, _, auction) = set_up_auction()
     expect cancel(anonymous(), auction).status() == 401
     expect cancel(gale, auction).status() == 403
     for body in ["", `{}`, `{"reason": null}`, `{"reason": 5}`] {
@@ -777,7 +745,8 @@ test "a request to cancel takes the agency, a known auction and a good reason" w
 
 test "a request to cancel gets the first refusal that applies" with scenarios {
   with_server(() => {
-    (agency, gale, auction) = auction_with_a_bid()
+    (agency, gale, _, auction) = set_up_auction()
+    expect bid(gale, auction, gale_offers).status() == 204
     expect cancel(agency, auction).status() == 200
     expect cancel(anonymous(), "/auctions/unknown", "").status() == 401
     expect cancel(gale, "/auctions/unknown", "").status() == 403
@@ -798,7 +767,8 @@ test "a reason is shown as it was sent" with scenarios {
 
 test "nothing carries over from a cancelled auction to a new one" with scenarios {
   with_server(() => {
-    (agency, gale, cancelled) = auction_with_a_bid()
+    (agency, gale, _, cancelled) = set_up_auction()
+    expect bid(gale, cancelled, gale_offers).status() == 204
     expect cancel(agency, cancelled).status() == 200
     auction = announce(agency)
     expect auction != cancelled and anonymous().get(auction).text_at("status") == "open"
@@ -811,7 +781,8 @@ test "nothing carries over from a cancelled auction to a new one" with scenarios
 
 test "an auction can't be cancelled once its awards are published" with scenarios {
   with_server(() => {
-    (agency, _, auction) = auction_with_a_bid()
+    (agency, gale, _, auction) = set_up_auction()
+    expect bid(gale, auction, gale_offers).status() == 204
     wait(1h)
     (shown, awarded) = (anonymous().get(auction).body, anonymous().get("{auction}/awards").body)
     refusal = cancel(agency, auction)
@@ -823,9 +794,8 @@ test "an auction can't be cancelled once its awards are published" with scenario
 
 test "a bid stays secret when its auction is cancelled" with scenarios {
   two_worlds.run(with_server, worlds => {
-    agency = renew_password(log_in("agency"))
-    auction = announce(agency)
-    (gale, breeze) = (admit(agency, auction, "gale"), admit(agency, auction, "breeze"))
+    (first_agency, gale, breeze, auction) = set_up_auction()
+    agency = renew_password(first_agency)
     _ = worlds.secretly(owner: gale, outsiders: [breeze, agency, anonymous()], () => {
       bid(gale, auction, gale_offers)
     })
@@ -840,9 +810,7 @@ test "a bid stays secret when its auction is cancelled" with scenarios {
 test "of two cancellations that race with a bid, one is saved, and the bid only if it's accepted"
     with scenarios {
   with_server(() => {
-    agency = log_in("agency")
-    auction = announce(agency)
-    gale = admit(agency, auction, "gale")
+    (agency, gale, _, auction) = set_up_auction()
     replies = simulate(only: [], () => tasks.map_index(3, at => {
       if at == 2 { bid(gale, auction, gale_offers) } else { cancel(agency, auction, "Reason {at}") }
     }))
@@ -871,7 +839,8 @@ fn wait_for_closing(auction: Str) {
 
 test "an auction can be cancelled while it's being decided, and its job then ends" with scenarios {
   with_server(() => {
-    (agency, _, auction) = auction_with_a_bid()
+    (agency, gale, _, auction) = set_up_auction()
+    expect bid(gale, auction, gale_offers).status() == 204
     wait_for_closing(auction)
     expect is_deciding()
     reply = cancel(agency, auction)
@@ -886,7 +855,8 @@ test "an auction can be cancelled while it's being decided, and its job then end
 test "whatever fails, a cancellation that races with the awards ends with just one of them"
     with scenarios {
   with_server(() => {
-    (agency, _, auction) = auction_with_a_bid()
+    (agency, gale, _, auction) = set_up_auction()
+    expect bid(gale, auction, gale_offers).status() == 204
     wait_for_closing(auction)
     reply = simulate(() => {
       sent = cancel(agency, auction)
@@ -941,8 +911,9 @@ test "a refused change of password changes nothing" with scenarios {
 
 test "a new password ends the old one and its tokens, and keeps the bid" with scenarios {
   with_server(() => {
-    (_, first, auction) = auction_with_a_bid()
-    (second, breeze) = (log_in("gale"), sign_up("breeze"))
+    (_, first, breeze, auction) = set_up_auction()
+    expect bid(first, auction, gale_offers).status() == 204
+    second = log_in("gale")
     sealed = first.get("{auction}/bid").body
     reply = change_password(first, "gale password", "a new password")
     expect reply.status() == 200
@@ -966,7 +937,8 @@ test "a new password ends the old one and its tokens, and keeps the bid" with sc
 
 test "only a start that creates an agency account shuts out the earlier one" with scenarios {
   with_server(() => {
-    (leaked, gale, auction) = auction_with_a_bid()
+    (leaked, gale, _, auction) = set_up_auction()
+    expect bid(gale, auction, gale_offers).status() == 204
     reply = change_password(leaked, "agency password", "a new password")
     expect reply.status() == 200
     agency = as_user("agency").with_login(reply)
@@ -1090,7 +1062,8 @@ test "a thief who logs in or changes the password just as its owner does keeps n
 test "a thief's bid that's still arriving when the password is changed isn't sealed"
     with scenarios {
   with_server(() => {
-    (_, thief, auction) = auction_with_a_bid()
+    (_, thief, _, auction) = set_up_auction()
+    expect bid(thief, auction, gale_offers).status() == 204
     expect bid(thief.with_slow_body(10s), auction, [offer("A", 300, 0)]).status() == 204
     sealed = thief.get("{auction}/bid").body
     (late, changed) = tasks.all(
@@ -1148,22 +1121,15 @@ fn held_until(auction: Str) -> Moment? {
   time.parse(shown.text_at("held_until")) else panic("that's a time")
 }
 
-// Announces the README's auction, in which gale bids 200 for A and breeze is admitted.
-fn announce_to_both(agency: TestClient, gale: TestClient) -> Text {
-  auction = announce(agency)
-  for name in ["gale", "breeze"] {
-    expect agency.put("{auction}/bidders/{name}", "").status() == 204
-  }
-
-  expect bid(gale, auction, [offer("A", 200, 0)]).status() == 204
-  auction
-}
-
 test "an outage across closing holds the awards for a day, in which the agency can cancel"
     with scenarios {
   with_server(() => {
     (agency, gale, breeze) = (log_in("agency"), sign_up("gale"), sign_up("breeze"))
-    (first, second) = (announce_to_both(agency, gale), announce_to_both(agency, gale))
+    (first, second) = (announce(agency, [gale, breeze]), announce(agency, [gale, breeze]))
+    for auction in [first, second] {
+      expect bid(gale, auction, [offer("A", 200, 0)]).status() == 204
+    }
+
     be_down_until(5m)
     for auction in [first, second] {
       expect anonymous().get(auction).text_at("status") == "closed"
@@ -1194,8 +1160,8 @@ test "an outage across closing holds the awards for a day, in which the agency c
 
 test "an outage that's over within a minute of closing holds nothing" with scenarios {
   with_server(() => {
-    (agency, gale, _) = (log_in("agency"), sign_up("gale"), sign_up("breeze"))
-    auction = announce_to_both(agency, gale)
+    (_, gale, _, auction) = set_up_auction()
+    expect bid(gale, auction, [offer("A", 200, 0)]).status() == 204
     be_down_until(30s)
     expect held_until(auction) is none and winners(auction) == "A gale 200.00"
   })
@@ -1225,7 +1191,8 @@ test "the awards are held exactly if an outage of any kind lasts over a minute p
   outage = each(Outage.all)
   length = each(1s, 10s, 45s, 58s, 61s, 5m, 30h)
   with_server(() => {
-    (_, _, auction) = auction_with_a_bid()
+    (_, gale, _, auction) = set_up_auction()
+    expect bid(gale, auction, gale_offers).status() == 204
     suffer(outage, length)
     wait(2s)
     if length > 1m {
@@ -1240,7 +1207,8 @@ test "the awards are held exactly if an outage of any kind lasts over a minute p
 
 // Returns the agency, gale, the auction's path and the end of its hold.
 fn held_auction() -> (TestClient, TestClient, Text, Moment) {
-  (agency, gale, auction) = auction_with_a_bid()
+  (agency, gale, _, auction) = set_up_auction()
+  expect bid(gale, auction, gale_offers).status() == 204
   be_down_until(5m)
   (agency, gale, auction, held_until(auction) else panic("it closed late"))
 }
@@ -1305,21 +1273,24 @@ test "behind a proxy, a stranger's guesses hold up a login only if the server is
   })
 }
 
-const for_a = `{"offers": [{"plot": "A", "price": 200, "discount_per_step": 0}]}`
+const a_alone: List<Offer> = [offer("A", 200, 0)]
 
 // Gale and then breeze bid 200 for A. Returns gale and the auction's path.
-fn tied_auction() -> (TestClient, Text) {
-  (agency, gale, breeze) = (log_in("agency"), sign_up("gale"), sign_up("breeze"))
-  auction = announce_to_both(agency, gale)
-  expect breeze.put("{auction}/bid", for_a).status() == 204
+fn set_up_tie() -> (TestClient, Text) {
+  (_, gale, breeze, auction) = set_up_auction()
+  for developer in [gale, breeze] { expect bid(developer, auction, a_alone).status() == 204 }
   wait(1s)
   (gale, auction)
 }
 
 test "sending the same bid again keeps its place in a tie, until closing" with scenarios {
-  again = each(for_a, bid_of([offer("A", 200, 0)], `"one_of": []`))
+  // The first bid was sent with 200.00, and with no `one_of`.
+  again = each(
+    `{"offers": [{"plot": "A", "price": 200, "discount_per_step": 0}]}`,
+    `{"offers": [{"plot": "A", "price": 200.00, "discount_per_step": 0.00}], "one_of": []}`,
+  )
   with_server(() => {
-    (gale, auction) = tied_auction()
+    (gale, auction) = set_up_tie()
     sealed = gale.get("{auction}/bid").body
     expect gale.put("{auction}/bid", again).status() == 204
     expect gale.get("{auction}/bid").body == sealed
@@ -1335,15 +1306,15 @@ type Detour = adds_a_condition | withdraws | bids_more
 test "any other bid gives up that place, and so does withdrawing" with scenarios {
   detour = each(Detour.all)
   with_server(() => {
-    (gale, auction) = tied_auction()
+    (gale, auction) = set_up_tie()
     reply = match detour {
-      :adds_a_condition => gale.put("{auction}/bid", bid_of([offer("A", 200, 0)], `"max_plots": 1`))
+      :adds_a_condition => bid(gale, auction, a_alone, `"max_plots": 1`)
       :withdraws => gale.delete("{auction}/bid")
       :bids_more => bid(gale, auction, [offer("A", 201, 0)])
     }
 
     expect reply.status() == 204
-    if detour is not :adds_a_condition { expect gale.put("{auction}/bid", for_a).status() == 204 }
+    if detour is not :adds_a_condition { expect bid(gale, auction, a_alone).status() == 204 }
     wait(1h)
     expect winners(auction) == "A breeze 200.00"
   })
@@ -1352,16 +1323,16 @@ test "any other bid gives up that place, and so does withdrawing" with scenarios
 const a_and_b: List<Offer> = [offer("A", 200, 0), offer("B", 10, 0)]
 
 // These all tie for A, and each differs from another in just one thing, or in its order.
-const tied_bids: List<Text> = [
-  bid_of(a_and_b),
-  bid_of(a_and_b[..1]),
-  bid_of(a_and_b.reversed()),
-  bid_of([a_and_b[0], offer("B", 10.01, 0)]),
-  bid_of([a_and_b[0], offer("B", 10, 1)]),
-  bid_of([a_and_b[0], offer("B", 10, 0, max_lost_percent: 100)]),
-  bid_of(a_and_b, `"max_plots": 16`),
-  bid_of(a_and_b, `"one_of": [["A", "B"]]`),
-  bid_of(a_and_b, `"one_of": [["B", "A"]]`),
+const tied_bids: List<(List<Offer>, Text)> = [
+  (a_and_b, ""),
+  (a_alone, ""),
+  (a_and_b.reversed(), ""),
+  ([a_and_b[0], offer("B", 10.01, 0)], ""),
+  ([a_and_b[0], offer("B", 10, 1)], ""),
+  ([a_and_b[0], offer("B", 10, 0, max_lost_percent: 100)], ""),
+  (a_and_b, `"max_plots": 16`),
+  (a_and_b, `"one_of": [["A", "B"]]`),
+  (a_and_b, `"one_of": [["B", "A"]]`),
 ]
 
 test "of any two bids in a row, the second keeps the first's place exactly if they're the same"
@@ -1369,12 +1340,13 @@ test "of any two bids in a row, the second keeps the first's place exactly if th
   first = each(0..tied_bids.size)
   with_server(() => {
     (agency, gale, breeze) = (log_in("agency"), sign_up("gale"), sign_up("breeze"))
-    auctions = tied_bids.map(second => {
-      auction = announce_to_both(agency, gale)
-      for (developer, body) in [(gale, tied_bids[first]), (breeze, for_a), (gale, second)] {
-        expect developer.put("{auction}/bid", body).status() == 204
-      }
-
+    (first_offers, first_conditions) = tied_bids[first]
+    auctions = tied_bids.map(((offers, conditions)) => {
+      auction = announce(agency, [gale, breeze])
+      expect bid(gale, auction, a_alone).status() == 204
+      expect bid(gale, auction, first_offers, first_conditions).status() == 204
+      expect bid(breeze, auction, a_alone).status() == 204
+      expect bid(gale, auction, offers, conditions).status() == 204
       auction
     })
 
@@ -1387,8 +1359,9 @@ test "of any two bids in a row, the second keeps the first's place exactly if th
 
 test "whatever fails, a bid counts if it or a repeat that overlaps it is accepted" with scenarios {
   with_server(() => {
-    (_, gale, auction) = auction_with_a_bid()
-    replies = simulate(() => tasks.map_index(2, _ => gale.put("{auction}/bid", for_a)))
+    (_, gale, _, auction) = set_up_auction()
+    expect bid(gale, auction, gale_offers).status() == 204
+    replies = simulate(() => tasks.map_index(2, _ => bid(gale, auction, a_alone)))
     if replies.any(reply => reply.end is :status(204)) {
       expect gale.get("{auction}/bid").int_at("offers.size") == 1
     }
@@ -1445,7 +1418,8 @@ test "saved auctions with such texts still open and work" with scenarios {
     auction = "/auctions/{listed.text_at("auctions.1.id")}"
     expect anonymous().get(auction).json_at("terms") == terms_named(" ", ["A", "A ", " "])
 
-    gale = admit(log_in("agency2"), auction, "gale")
+    gale = sign_up("gale")
+    expect admit(log_in("agency2"), auction, "gale").status() == 204
     expect bid(gale, auction, [offer("A ", 200, 0)]).status() == 204
     wait(1h)
     expect winners(auction) == "A  gale 200.00"
@@ -1456,8 +1430,8 @@ test "saved auctions with such texts still open and work" with scenarios {
 fn set_up_developer(name: Str) -> Customer {
   agency = log_in("agency")
   fourth_plot = `"plots": [{"name": "D", "east": 0, "north": 1000},`
-  auction = announce(agency, readme_terms.replace(`"plots": [`, fourth_plot))
-  developer = renew_password(admit(agency, auction, name))
+  developer = renew_password(sign_up(name))
+  auction = announce(agency, [developer], readme_terms.replace(`"plots": [`, fourth_plot))
   offers: List<Offer> = [
     offer("A", 100, 5),
     offer("B", 80, 10, max_lost_percent: 18),
@@ -1465,7 +1439,7 @@ fn set_up_developer(name: Str) -> Customer {
     offer("D", 60, 0),
   ]
   conditions = `"max_plots": 2, "one_of": [["A", "D"], ["B", "C"]]`
-  _ = developer.put("{auction}/bid", bid_of(offers, conditions))
+  _ = bid(developer, auction, offers, conditions)
   Customer {
     people: [developer],
     staff: [agency],
