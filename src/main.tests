@@ -184,10 +184,22 @@ test "a bid takes an admission, and one offer each for plots on the map" with sc
   })
 }
 
+// Does what `set_up_auction` does, and shows two_worlds a change of password.
+fn set_up_secret(terms: Str = readme_terms) -> (TestClient, TestClient, TestClient, Text) {
+  (agency, gale, breeze, auction) = set_up_auction(terms)
+  (renew_password(agency), gale, breeze, auction)
+}
+
+// Shows two_worlds a bid and a withdrawal, which it can't make work once bidding has ended. A rival
+// who guesses the secret this way mustn't learn that it's right.
+fn show_a_withdrawal(rival: TestClient, auction: Str, offers: List<Offer>, conditions: Str = "") {
+  expect bid(rival, auction, offers, conditions).status() == 204
+  expect rival.delete("{auction}/bid").status() == 204
+}
+
 test "nobody else can tell that gale has bid, not even the agency" with scenarios {
   two_worlds.run(with_server, worlds => {
-    (first_agency, gale, breeze, auction) = set_up_auction()
-    agency = renew_password(first_agency)
+    (agency, gale, breeze, auction) = set_up_secret()
     _ = worlds.secretly(
       owner: gale,
       outsiders: [breeze, agency, anonymous()],
@@ -198,8 +210,7 @@ test "nobody else can tell that gale has bid, not even the agency" with scenario
 
 test "no reply to another's write depends on gale's bid" with scenarios {
   two_worlds.run(with_server, worlds => {
-    (first_agency, gale, breeze, auction) = set_up_auction()
-    agency = renew_password(first_agency)
+    (agency, gale, breeze, auction) = set_up_secret()
     _ = worlds.secretly(owner: gale, outsiders: [breeze, agency], () => {
       bid(gale, auction, [offer("A", 100, 5)])
     })
@@ -314,18 +325,16 @@ test "setting the clock back doesn't reopen an auction" with scenarios {
   })
 }
 
-// two_worlds only tries a write that it has seen work, and an awarded auction can't be cancelled.
-fn cancel_another_auction(agency: TestClient) {
+// Shows two_worlds a cancellation, which it can't make work once the awards are published.
+fn show_a_cancellation(agency: TestClient) {
   expect cancel(agency, announce(agency, terms: readme_terms.replace("T10:00", "T12:00"))).status()
     == 200
 }
 
 test "a losing bid stays secret after the awards" with scenarios {
   two_worlds.run(with_server, worlds => {
-    (first_agency, gale, breeze, auction) = set_up_auction()
-    agency = renew_password(first_agency)
-    _ = bid(breeze, auction, [offer("A", 150, 5)])
-    _ = breeze.delete("{auction}/bid")
+    (agency, gale, breeze, auction) = set_up_secret()
+    show_a_withdrawal(breeze, auction, [offer("A", 150, 5)])
     _ = bid(breeze, auction, [offer("A", 200, 5)])
     _ = worlds.secretly(
       owner: gale,
@@ -335,7 +344,7 @@ test "a losing bid stays secret after the awards" with scenarios {
 
     wait(1h)
     expect winners(auction) == "A breeze 200.00"
-    cancel_another_auction(agency)
+    show_a_cancellation(agency)
   })
 }
 
@@ -347,21 +356,19 @@ test "a winner's other offers stay secret, whatever made them lose" with scenari
   )
   terms = readme_terms.replace(`"plot_limit": 3`, `"plot_limit": ` + limit)
   two_worlds.run(with_server, worlds => {
-    (first_agency, gale, breeze, auction) = set_up_auction(terms)
-    agency = renew_password(first_agency)
+    (agency, gale, breeze, auction) = set_up_secret(terms)
     _ = worlds.secretly_either(
       owner: gale,
       outsiders: [breeze, agency, anonymous()],
       () => bid(gale, auction, [losing, offer("A", 100, 5)]),
       () => bid(gale, auction, [offer("A", 100, 5)]),
     )
-    _ = bid(breeze, auction, [losing])
-    _ = breeze.delete("{auction}/bid")
+    show_a_withdrawal(breeze, auction, [losing])
     _ = bid(breeze, auction, [offer("B", 150, 1)])
 
     wait(1h)
     expect winners(auction) == "A gale 100.00, B breeze 147.00"
-    cancel_another_auction(agency)
+    show_a_cancellation(agency)
   })
 }
 
@@ -499,42 +506,38 @@ test "max_lost_percent counts the developer's own farms" with scenarios {
 
 test "a winner's max_lost_percent is shown to nobody else" with scenarios {
   two_worlds.run(with_server, worlds => {
-    (first_agency, gale, breeze, auction) = set_up_auction()
-    agency = renew_password(first_agency)
+    (agency, gale, breeze, auction) = set_up_secret()
     _ = worlds.secretly_either(
       owner: gale,
       outsiders: [breeze, agency, anonymous()],
       () => bid(gale, auction, [offer("C", 300, 10, max_lost_percent: 7.77)]),
       () => bid(gale, auction, [offer("C", 300, 10, max_lost_percent: 6)]),
     )
-    _ = bid(breeze, auction, [offer("C", 300, 10, max_lost_percent: 7.77)])
-    _ = breeze.delete("{auction}/bid")
+    show_a_withdrawal(breeze, auction, [offer("C", 300, 10, max_lost_percent: 7.77)])
     _ = bid(breeze, auction, [offer("A", 100, 0), offer("B", 120, 0)])
 
     wait(1h)
     expect winners(auction) == "A breeze 100.00, C gale 290.00"
-    cancel_another_auction(agency)
+    show_a_cancellation(agency)
   })
 }
 
 test "a winner's max_plots and one_of are shown to nobody else" with scenarios {
   conditions = each(`"max_plots": 2`, `"one_of": [["A", "B"]]`)
   two_worlds.run(with_server, worlds => {
-    (first_agency, gale, breeze, auction) = set_up_auction()
-    agency = renew_password(first_agency)
+    (agency, gale, breeze, auction) = set_up_secret()
     _ = worlds.secretly_either(
       owner: gale,
       outsiders: [breeze, agency, anonymous()],
       () => bid(gale, auction, three_offers, conditions),
       () => bid(gale, auction, three_offers),
     )
-    _ = bid(breeze, auction, three_offers, conditions)
-    _ = breeze.delete("{auction}/bid")
+    show_a_withdrawal(breeze, auction, three_offers, conditions)
     _ = bid(breeze, auction, [offer("A", 250, 0)])
 
     wait(1h)
     expect winners(auction) == "A breeze 250.00, B gale 190.00, C gale 100.00"
-    cancel_another_auction(agency)
+    show_a_cancellation(agency)
   })
 }
 
@@ -574,12 +577,6 @@ test "a developer reads back just the conditions that its latest bid set" with s
   })
 }
 
-fn time_to_closing(auction: Str) -> Duration {
-  closes_at =
-    time.parse(anonymous().get(auction).text_at("terms.closes_at")) else panic("that's a time")
-  closes_at - Clock.now()
-}
-
 // Three developers each bid for a plot of their own, at the same time.
 fn bid_at_once(developers: [TestClient], auction: Str, spacing: Duration) -> List<Reply> {
   tasks.map_index(3, at => {
@@ -594,7 +591,7 @@ test "a bid that races with closing counts exactly if it was accepted" with scen
   with_server(() => {
     developers = ["gale", "breeze", "squall"].map(name => sign_up(name))
     auction = announce(log_in("agency"), developers)
-    wait(time_to_closing(auction) - 1s - 1ms)
+    wait_until(-1s - 1ms)
     replies = simulate(only: [], () => bid_at_once(developers, auction, spacing: 1s))
 
     wait(1m)
@@ -611,7 +608,7 @@ test "whatever fails during bidding, an accepted bid counts" with scenarios {
     auction = announce(log_in("agency"), developers)
     replies = simulate(() => bid_at_once(developers, auction, spacing: 0s))
 
-    wait(time_to_closing(auction) + 1s)  // A fault may have set the clock back.
+    wait_until(1s)  // A fault may have set the clock back.
     for at, reply in replies {
       if reply.end is :status(204) { expect winners(auction).contains(plot_names[at]) }
     }
@@ -622,7 +619,7 @@ test "whatever fails during closing, the same awards are published" with scenari
   with_server(() => {
     (_, gale, _, auction) = set_up_auction()
     _ = bid(gale, auction, [offer("A", 100, 1), offer("B", 90, 1)])
-    wait(time_to_closing(auction) - 1s)
+    wait_until(-1s)
     simulate(() => wait(3s))
 
     wait(15m)
@@ -702,7 +699,7 @@ test "a cancelled auction awards nothing, and one that closes with it is unaffec
     with scenarios {
   with_server(() => {
     (agency, gale) = (log_in("agency"), sign_up("gale"))
-    terms = readme_terms.replace("2027-03-01T10:00:00Z", time.format(Clock.now() + 10s))
+    terms = readme_terms.replace(closing_time, time.format(Clock.now() + 10s))
     (first, second) = (announce(agency, [gale], terms), announce(agency, [gale], terms))
     for auction in [first, second] { expect bid(gale, auction, gale_offers).status() == 204 }
 
@@ -794,14 +791,12 @@ test "an auction can't be cancelled once its awards are published" with scenario
 
 test "a bid stays secret when its auction is cancelled" with scenarios {
   two_worlds.run(with_server, worlds => {
-    (first_agency, gale, breeze, auction) = set_up_auction()
-    agency = renew_password(first_agency)
+    (agency, gale, breeze, auction) = set_up_secret()
     _ = worlds.secretly(owner: gale, outsiders: [breeze, agency, anonymous()], () => {
       bid(gale, auction, gale_offers)
     })
 
-    _ = bid(breeze, auction, gale_offers)
-    _ = breeze.delete("{auction}/bid")
+    show_a_withdrawal(breeze, auction, gale_offers)
     expect cancel(agency, auction).status() == 200
     wait(1h)
   })
@@ -828,9 +823,9 @@ test "of two cancellations that race with a bid, one is saved, and the bid only 
 
 fn is_deciding() -> Bool { not scenarios.stored_rows("kit_jobs").is_empty() }
 
-// Returns as soon as the auction's closing is saved, or a second after it's due.
-fn wait_for_closing(auction: Str) {
-  wait(time_to_closing(auction) - 1s)
+// Returns as soon as a closing has queued its search, or a second after it's due.
+fn wait_for_search() {
+  wait_until(-1s)
   for _ in 0..2_000 {
     if is_deciding() { return }
     wait(1ms)
@@ -841,7 +836,7 @@ test "an auction can be cancelled while it's being decided, and its job then end
   with_server(() => {
     (agency, gale, _, auction) = set_up_auction()
     expect bid(gale, auction, gale_offers).status() == 204
-    wait_for_closing(auction)
+    wait_for_search()
     expect is_deciding()
     reply = cancel(agency, auction)
     expect reply.status() == 200
@@ -857,7 +852,7 @@ test "whatever fails, a cancellation that races with the awards ends with just o
   with_server(() => {
     (agency, gale, _, auction) = set_up_auction()
     expect bid(gale, auction, gale_offers).status() == 204
-    wait_for_closing(auction)
+    wait_for_search()
     reply = simulate(() => {
       sent = cancel(agency, auction)
       wait(1s)
@@ -1101,18 +1096,9 @@ test "whatever fails as a new agency account is created, just one of the two can
 
 const closing_time = "2027-03-01T10:00:00Z"
 
-// Waits until this long after the sample auctions' closing time.
+// Waits until this long after the closing time in `readme_terms`.
 fn wait_until(after_closing: Duration) {
   wait((time.parse(closing_time) else panic("that's a time")) + after_closing - Clock.now())
-}
-
-// The server is down from a minute before closing until this long after it.
-fn be_down_until(after_closing: Duration) {
-  wait_until(-1m)
-  scenarios.kill()
-  wait_until(after_closing)
-  scenarios.start([])
-  wait(1s)
 }
 
 fn held_until(auction: Str) -> Moment? {
@@ -1130,7 +1116,7 @@ test "an outage across closing holds the awards for a day, in which the agency c
       expect bid(gale, auction, [offer("A", 200, 0)]).status() == 204
     }
 
-    be_down_until(5m)
+    suffer(:killed, from: -1m, until: 5m)
     for auction in [first, second] {
       expect anonymous().get(auction).text_at("status") == "closed"
       expect anonymous().get(auction).text_at("held_until").starts_with("2027-03-02T10:05:00")
@@ -1162,16 +1148,17 @@ test "an outage that's over within a minute of closing holds nothing" with scena
   with_server(() => {
     (_, gale, _, auction) = set_up_auction()
     expect bid(gale, auction, [offer("A", 200, 0)]).status() == 204
-    be_down_until(30s)
+    suffer(:killed, from: -1m, until: 30s)
     expect held_until(auction) is none and winners(auction) == "A gale 200.00"
   })
 }
 
 type Outage = killed | power_lost | disk_full | syncs_fail
 
-// Nothing can be saved from just before closing until this long after it.
-fn suffer(outage: Outage, after_closing: Duration) {
-  wait_until(-1s)
+// Nothing can be saved between these two times, which count from closing. The server then has a
+// second to catch up.
+fn suffer(outage: Outage, from: Duration, until: Duration) {
+  wait_until(from)
   match outage {
     :killed => scenarios.kill()
     :power_lost => scenarios.power_loss()
@@ -1179,11 +1166,13 @@ fn suffer(outage: Outage, after_closing: Duration) {
     :syncs_fail => scenarios.set_disk_fault(:error)
   }
 
-  wait_until(after_closing)
+  wait_until(until)
   match outage {
     :killed | :power_lost => scenarios.start([])
     :disk_full | :syncs_fail => scenarios.set_disk_fault(:ok)
   }
+
+  wait(1s)
 }
 
 test "the awards are held exactly if an outage of any kind lasts over a minute past closing"
@@ -1193,8 +1182,8 @@ test "the awards are held exactly if an outage of any kind lasts over a minute p
   with_server(() => {
     (_, gale, _, auction) = set_up_auction()
     expect bid(gale, auction, gale_offers).status() == 204
-    suffer(outage, length)
-    wait(2s)
+    suffer(outage, from: -1s, until: length)
+    wait(1s)
     if length > 1m {
       expect anonymous().get(auction).is_time_near("held_until", 24h)
       expect is_conflict(anonymous().get("{auction}/awards"), "not_awarded")
@@ -1206,16 +1195,16 @@ test "the awards are held exactly if an outage of any kind lasts over a minute p
 }
 
 // Returns the agency, gale, the auction's path and the end of its hold.
-fn held_auction() -> (TestClient, TestClient, Text, Moment) {
+fn set_up_hold() -> (TestClient, TestClient, Text, Moment) {
   (agency, gale, _, auction) = set_up_auction()
   expect bid(gale, auction, gale_offers).status() == 204
-  be_down_until(5m)
+  suffer(:killed, from: -1m, until: 5m)
   (agency, gale, auction, held_until(auction) else panic("it closed late"))
 }
 
 test "setting the clock back neither reopens a held auction nor moves its hold" with scenarios {
   with_server(() => {
-    (_, gale, auction, until) = held_auction()
+    (_, gale, auction, until) = set_up_hold()
     move_clock(-30m)
     expect is_conflict(bid(gale, auction, [offer("A", 300, 0)]), "closed")
     expect held_until(auction) == until
@@ -1224,7 +1213,7 @@ test "setting the clock back neither reopens a held auction nor moves its hold" 
 
 test "an outage across the end of a hold doesn't begin another" with scenarios {
   with_server(() => {
-    (_, _, auction, _) = held_auction()
+    (_, _, auction, _) = set_up_hold()
     scenarios.kill()
     wait(48h)
     scenarios.start([])
@@ -1237,7 +1226,7 @@ test "an outage across the end of a hold doesn't begin another" with scenarios {
 test "whatever fails as a hold ends, the auction is awarded unless a cancellation is saved"
     with scenarios {
   with_server(() => {
-    (agency, _, auction, until) = held_auction()
+    (agency, _, auction, until) = set_up_hold()
     move_clock(until - Clock.now() - 3s)
     wait(3s - 1ms)
     reply = simulate(() => {
