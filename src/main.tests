@@ -1,5 +1,4 @@
-// These tests run the real server on a simulated network, disk and clock. Each begins just after
-// 09:00 on 2027-03-01.
+// Starts the server for the scenes in src/scenes/, and tests all of its routes at once.
 import json
 import tasks
 import time
@@ -9,66 +8,16 @@ import server/scenarios { Reply, TestClient, anonymous, as_user, move_clock, wai
 import server/two_worlds
 import ./pricing { Offer }
 import ./samples { offer }
+import ./scenes/helpers {
+  admit, announce, bid, cancel, change_password, closing_time, gale_offers, is_conflict,
+  is_deciding, log_in, readme_terms, renew_password, set_up_auction, shipping_lane, sign_up,
+  try_login, wait_until, winners,
+}
 import ./terms { Amount, Terms }
 import ./wind { Percentage, Plot }
 
-fn with_server(scene: fn()) {
+pub fn with_server(scene: fn()) {
   scenarios.run(main, settings: ["AGENCY_NAME=agency", "AGENCY_PASSWORD=agency password"], scene)
-}
-
-fn sign_up(name: Str) -> TestClient {
-  as_user(name).with_login(anonymous().post("/join", "name={name}&password={name}+password", :form))
-}
-
-fn log_in(name: Str) -> TestClient {
-  as_user(name)
-    .with_login(anonymous().post("/login", "name={name}&password={name}+password", :form))
-}
-
-// Tests that make up their own requests have to see this route work first.
-fn renew_password(client: TestClient) -> TestClient {
-  password = "{client.name} password"
-  as_user(client.name).with_login(change_password(client, password, password))
-}
-
-// The README's auction. B loses 18% to A, and C loses 18% to B and 6% to A.
-const readme_terms = `
-  {
-    "title": "Outer Bank", "closes_at": "2027-03-01T10:00:00Z",
-    "step_percent": 5, "reserve": 50, "plot_limit": 3,
-    "site": {
-      "plots": [
-        {"name": "A", "east": 0, "north": 0},
-        {"name": "B", "east": 1000, "north": 0},
-        {"name": "C", "east": 2000, "north": 0}
-      ],
-      "wind_from": {"w": 75, "n": 25},
-      "wake": {"loss_percent": 40, "reach": 2500}
-    }
-  }
-  `
-
-fn admit(client: TestClient, auction: Str, name: Str) -> Reply {
-  client.put("{auction}/bidders/{name.percent_encode()}", "")
-}
-
-// Announces an auction, admits these developers to it, and returns its path.
-fn announce(agency: TestClient, bidders: [TestClient] = [], terms: Str = readme_terms) -> Text {
-  auction = "/auctions/{agency.post("/auctions", terms).text_at("id")}"
-  for bidder in bidders { expect admit(agency, auction, bidder.name).status() == 204 }
-  auction
-}
-
-// Returns the agency, gale, breeze, and the path of an auction to which both are admitted.
-fn set_up_auction(terms: Str = readme_terms) -> (TestClient, TestClient, TestClient, Text) {
-  (agency, gale, breeze) = (log_in("agency"), sign_up("gale"), sign_up("breeze"))
-  (agency, gale, breeze, announce(agency, [gale, breeze], terms))
-}
-
-// `conditions` has any members of the bid's JSON beside `offers`.
-fn bid(developer: TestClient, auction: Str, offers: List<Offer>, conditions: Str = "") -> Reply {
-  comma = if conditions.is_empty() { "" } else { "," }
-  developer.put("{auction}/bid", `{"offers":` + json.encode(offers) + comma + conditions + "}")
 }
 
 test "only the agency can announce an auction" with scenarios {
@@ -220,16 +169,6 @@ test "no reply to another's write depends on gale's bid" with scenarios {
     _ = admit(agency, auction, "gale")
     _ = announce(agency)  // Its id mustn't count the bids.
   })
-}
-
-// Returns each award's plot, developer and price.
-fn winners(auction: Str) -> Text {
-  reply = anonymous().get("{auction}/awards")
-  awards = List.filled_by(reply.int_at("awards.size"), at => {
-    ["plot", "developer", "price"].map(field => reply.json_at("awards.{at}.{field}")).join(" ")
-  })
-
-  awards.join(", ").replace(`"`, "")
 }
 
 test "closing publishes the awards, with the discounts explained and the buffers named"
@@ -627,19 +566,6 @@ test "whatever fails during closing, the same awards are published" with scenari
   })
 }
 
-fn cancel(client: TestClient, auction: Str, reason: Str = shipping_lane) -> Reply {
-  client.post("{auction}/cancel", json.object().put("reason", reason).finish())
-}
-
-const shipping_lane = "Plot C is in a shipping lane"
-
-// The README's first bid.
-const gale_offers: List<Offer> = [offer("A", 200, 20), offer("B", 80, 10), offer("C", 200, 20)]
-
-fn is_conflict(reply: Reply, code: Str) -> Bool {
-  reply.status() == 409 and reply.text_at("error") == code
-}
-
 test "the agency cancels an auction in public, whether or not anyone has bid" with scenarios {
   has_bid = each(true, false)
   with_server(() => {
@@ -821,8 +747,6 @@ test "of two cancellations that race with a bid, one is saved, and the bid only 
   })
 }
 
-fn is_deciding() -> Bool { not scenarios.stored_rows("kit_jobs").is_empty() }
-
 // Returns as soon as a closing has queued its search, or a second after it's due.
 fn wait_for_search() {
   wait_until(-1s)
@@ -870,14 +794,6 @@ test "whatever fails, a cancellation that races with the awards ends with just o
       expect winners(auction) == "A gale 200.00, C gale 180.00"
     }
   })
-}
-
-fn try_login(name: Str, password: Str) -> Reply {
-  anonymous().post("/login", json.object().put("name", name).put("password", password).finish())
-}
-
-fn change_password(client: TestClient, from: Str, to: Str) -> Reply {
-  client.post("/password", json.object().put("old_password", from).put("new_password", to).finish())
 }
 
 // Any signed-in caller is told that there's no such bid.
@@ -1092,13 +1008,6 @@ test "whatever fails as a new agency account is created, just one of the two can
     scenarios.start(["AGENCY_NAME=agency"])
     expect is_signed_in(agency) == (try_login("agency2", "agency password").status() != 200)
   })
-}
-
-const closing_time = "2027-03-01T10:00:00Z"
-
-// Waits until this long after the closing time in `readme_terms`.
-fn wait_until(after_closing: Duration) {
-  wait((time.parse(closing_time) else panic("that's a time")) + after_closing - Clock.now())
 }
 
 fn held_until(auction: Str) -> Moment? {
