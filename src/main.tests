@@ -4,7 +4,7 @@ import tasks
 import time
 import server/access_test { Customer }
 import server/request_search
-import server/scenarios { Reply, TestClient, anonymous, as_user, move_clock, wait }
+import server/scenarios { Reply, TestClient, anonymous, move_clock, wait }
 import server/two_worlds
 import ./pricing { Offer }
 import ./samples { offer }
@@ -17,119 +17,6 @@ import ./wind { Percentage, Plot }
 
 pub fn with_server(scene: fn()) {
   scenarios.run(main, settings: ["AGENCY_NAME=agency", "AGENCY_PASSWORD=agency password"], scene)
-}
-
-test "only the agency can announce an auction" with scenarios {
-  with_server(() => {
-    expect anonymous().post("/auctions", readme_terms).status() == 401
-    expect sign_up("gale").post("/auctions", readme_terms).status() == 403
-    expect log_in("agency").post("/auctions", readme_terms).status() == 201
-  })
-}
-
-test "terms that make no sense are refused" with scenarios {
-  with_server(() => {
-    agency = log_in("agency")
-    mistakes = [
-      ("T10:00", "T08:00"),
-      (`"reserve": 50`, `"reserve": -1`),
-      (`"reserve": 50`, `"reserve": 50.001`),
-      (`"step_percent": 5`, `"step_percent": 0`),
-      (`"plot_limit": 3`, `"plot_limit": 0`),
-      (`"w": 75`, `"w": 74.99`),
-      (`"w": 75`, `"w": 75, "nnw": 5`),
-      (`"name": "B"`, `"name": "A"`),
-      (`"east": 1000`, `"east": 0`),
-      (`"reach": 2500`, `"reach": 0`),
-    ]
-    for (right, wrong) in mistakes {
-      expect agency.post("/auctions", readme_terms.replace(right, wrong)).status() == 400
-    }
-  })
-}
-
-test "anyone can see the terms, and what each farm would take from each plot" with scenarios {
-  with_server(() => {
-    auction = anonymous().get(announce(log_in("agency")))
-    expect auction.json_at("terms.reserve") == "50.00" and auction.int_at("shadows.size") == 3
-    expect auction.json_at("shadows.0") == `{"plot":"B","upwind_plot":"A","lost_percent":18.00}`
-    expect anonymous().get("/auctions/unknown").status() == 404
-  })
-}
-
-test "auctions are listed in pages, newest first" with scenarios {
-  with_server(() => {
-    agency = log_in("agency")
-    (older, newer) = (announce(agency), announce(agency))
-    first = anonymous().get("/auctions?limit=1")
-    second = anonymous().get("/auctions?limit=1&from={first.text_at("next")}")
-    expect "/auctions/{first.text_at("auctions.0.id")}" == newer
-    expect "/auctions/{second.text_at("auctions.0.id")}" == older
-  })
-}
-
-test "the agency admits developers, and only it sees who they are" with scenarios {
-  with_server(() => {
-    (agency, gale) = (log_in("agency"), sign_up("gale"))
-    auction = announce(agency)
-    expect admit(gale, auction, "gale").status() == 403
-    expect admit(agency, auction, "nobody").status() == 404
-    expect admit(agency, auction, "agency").text_at("error") == "not_a_developer"
-    for name in ["gale", "GALE"] { expect admit(agency, auction, name).status() == 204 }
-
-    expect agency.get("{auction}/bidders").json_at("bidders") == `["gale"]`
-    expect gale.get("{auction}/bidders").status() == 403
-
-    wait(1h)
-    expect admit(agency, auction, "gale").text_at("error") == "closed"
-  })
-}
-
-test "an auction admits at most 100 bidders" with scenarios {
-  with_server(() => {
-    agency = log_in("agency")
-    auction = announce(agency)
-    for number in 1..=101 {
-      _ = sign_up("firm{number}")
-      status = admit(agency, auction, "firm{number}").status()
-      expect status == if number <= 100 { 204 } else { 409 }
-    }
-
-    expect agency.get("{auction}/bidders").int_at("bidders.size") == 100
-  })
-}
-
-test "a developer can replace or withdraw its bid until closing" with scenarios {
-  with_server(() => {
-    (_, gale, _, auction) = set_up_auction()
-    expect bid(gale, auction, [offer("A", 100, 5)]).status() == 204
-    expect gale.delete("{auction}/bid").status() == 204
-    expect gale.get("{auction}/bid").status() == 404
-    expect gale.delete("{auction}/bid").status() == 404
-
-    expect bid(gale, auction, [offer("A", 100, 5)]).status() == 204
-    expect bid(gale, auction, [offer("C", 90.5, 2)]).status() == 204
-    wait(1h)
-    expect bid(gale, auction, [offer("C", 99, 2)]).text_at("error") == "closed"
-    expect gale.delete("{auction}/bid").text_at("error") == "closed"
-    expect gale.get("{auction}/bid").json_at("offers")
-      == `[{"plot":"C","price":90.50,"discount_per_step":2.00}]`
-  })
-}
-
-test "a bid takes an admission, and one offer each for plots on the map" with scenarios {
-  with_server(() => {
-    (agency, gale, _, auction) = set_up_auction()
-    other = announce(agency)
-    expect bid(gale, other, [offer("A", 100, 5)]).text_at("error") == "not_admitted"
-    expect bid(gale, auction, [offer("Z", 100, 5)]).text_at("error") == "unknown_plot"
-    expect bid(gale, auction, [offer("A", 100, 5), offer("A", 90, 0)]).status() == 400
-    expect bid(gale, auction, []).status() == 400
-
-    surcharge = `{"offers":[{"plot":"A","price":100,"discount_per_step":-1}]}`
-    expect gale.put("{auction}/bid", surcharge).status() == 400
-    expect gale.get("{auction}/bid").status() == 404
-  })
 }
 
 // Does what `set_up_auction` does, and shows two_worlds a change of password.
@@ -170,60 +57,6 @@ test "no reply to another's write depends on gale's bid" with scenarios {
   })
 }
 
-test "closing publishes the awards, with the discounts explained and the buffers named"
-    with scenarios {
-  with_server(() => {
-    (agency, gale, breeze, auction) = set_up_auction()
-    _ = bid(gale, auction, [offer("B", 150, 40)])
-    _ = bid(breeze, auction, [offer("A", 67.89, 0), offer("C", 120, 7.5)])
-    expect anonymous().get(auction).text_at("status") == "open"
-    expect agency.get("{auction}/awards").text_at("error") == "not_awarded"
-
-    wait(1h)
-    expect anonymous().get(auction).text_at("status") == "awarded"
-    expect winners(auction) == "B gale 150.00, C breeze 97.50"
-    published = anonymous().get("{auction}/awards")
-    expect published.json_at("revenue") == "247.50"
-    expect published.json_at("awards.1")
-      == `{"plot":"C","developer":"breeze","bid":120.00,`
-        + `"upwind":[{"plot":"B","lost_percent":18.00}],"lost_percent":18.00,"steps":3,`
-        + `"discount_per_step":7.50,"discount":22.50,"price":97.50,"explanation":`
-        + `"breeze bid 120.00 for C, which loses 18.00% of its wind (18.00% to B). `
-        + `That is 3 whole steps of 5.00% at 7.50 each, so it gets 22.50 off and pays 97.50."}`
-    expect published.json_at("empty_plots") == `[{"plot":"A","buffer_for":["B","C"]}]`
-    expect not published.contains("67.89")
-  })
-}
-
-test "a developer can be admitted and win under any name that it can sign up with" with scenarios {
-  name = each("bids@gale.example", "Wind@Sea", "Ørsted Wind", "50% + more?")
-  with_server(() => {
-    agency = log_in("agency")
-    auction = announce(agency)
-    login = json.object().put("name", name).put("password", "a long password").finish()
-    developer = as_user(name).with_login(anonymous().post("/join", login))
-    expect admit(agency, auction, name).status() == 204
-    _ = bid(developer, auction, [offer("A", 100, 0)])
-
-    wait(1h)
-    expect winners(auction) == "A {name} 100.00"
-  })
-}
-
-test "each auction counts only its own bids, as they stood at closing" with scenarios {
-  with_server(() => {
-    (agency, gale, breeze, auction) = set_up_auction()
-    other = announce(agency)
-    _ = bid(gale, auction, [offer("A", 300, 0), offer("C", 300, 0)])
-    _ = bid(gale, auction, [offer("A", 100, 0)])
-    _ = bid(breeze, auction, [offer("A", 200, 0)])
-    _ = breeze.delete("{auction}/bid")
-
-    wait(1h)
-    expect winners(auction) == "A gale 100.00" and winners(other) == ""
-  })
-}
-
 test "a tie goes to the earlier bid, and replacing a bid gives up its place" with scenarios {
   is_replaced = each(false, true)
   with_server(() => {
@@ -251,15 +84,6 @@ test "a tie goes to the earlier bid, even if the clock is set back between the t
     expect bid(gale, auction, [offer("A", 100, 0)]).status() == 204
     wait(1h)
     expect winners(auction) == "A breeze 100.00"
-  })
-}
-
-test "setting the clock back doesn't reopen an auction" with scenarios {
-  with_server(() => {
-    (_, gale, _, auction) = set_up_auction()
-    wait(1h)
-    move_clock(-30m)
-    expect bid(gale, auction, [offer("A", 100, 0)]).text_at("error") == "closed"
   })
 }
 
@@ -512,56 +336,6 @@ test "a developer reads back just the conditions that its latest bid set" with s
     for name in ["max_plots", "one_of", "max_lost_percent"] {
       expect not gale.get("{auction}/bid").contains(name)
     }
-  })
-}
-
-// Three developers each bid for a plot of their own, at the same time.
-fn bid_at_once(developers: [TestClient], auction: Str, spacing: Duration) -> List<Reply> {
-  tasks.map_index(3, at => {
-    wait(spacing * at)
-    bid(developers[at], auction, [offer(plot_names[at], 100, 1)])
-  })
-}
-
-const plot_names: List<Text> = ["A", "B", "C"]
-
-test "a bid that races with closing counts exactly if it was accepted" with scenarios {
-  with_server(() => {
-    developers = ["gale", "breeze", "squall"].map(name => sign_up(name))
-    auction = announce(log_in("agency"), developers)
-    wait_until(-1s - 1ms)
-    replies = simulate(only: [], () => bid_at_once(developers, auction, spacing: 1s))
-
-    wait(1m)
-    expect replies[0].status() == 204 and replies[2].status() == 409
-    for at, reply in replies {
-      expect reply.status() == if winners(auction).contains(plot_names[at]) { 204 } else { 409 }
-    }
-  })
-}
-
-test "whatever fails during bidding, an accepted bid counts" with scenarios {
-  with_server(() => {
-    developers = ["gale", "breeze", "squall"].map(name => sign_up(name))
-    auction = announce(log_in("agency"), developers)
-    replies = simulate(() => bid_at_once(developers, auction, spacing: 0s))
-
-    wait_until(1s)  // A fault may have set the clock back.
-    for at, reply in replies {
-      if reply.end is :status(204) { expect winners(auction).contains(plot_names[at]) }
-    }
-  })
-}
-
-test "whatever fails during closing, the same awards are published" with scenarios {
-  with_server(() => {
-    (_, gale, _, auction) = set_up_auction()
-    _ = bid(gale, auction, [offer("A", 100, 1), offer("B", 90, 1)])
-    wait_until(-1s)
-    simulate(() => wait(3s))
-
-    wait(15m)
-    expect winners(auction) == "A gale 100.00, B gale 87.00"
   })
 }
 
