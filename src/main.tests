@@ -4,16 +4,17 @@ import tasks
 import time
 import server/access_test { Customer }
 import server/request_search
-import server/scenarios { Reply, TestClient, anonymous, move_clock, wait }
+import server/scenarios { TestClient, anonymous, move_clock, wait }
 import server/two_worlds
 import ./pricing { Offer }
 import ./samples { offer }
 import ./scenes/helpers {
   admit, announce, bid, cancel, closing_time, gale_offers, is_conflict, is_deciding, log_in,
-  readme_terms, renew_password, set_up_auction, shipping_lane, sign_up, wait_until, winners,
+  readme_terms, renew_password, set_up_auction, shipping_lane, sign_up, three_offers, wait_until,
+  winners,
 }
 import ./terms { Amount, Terms }
-import ./wind { Percentage, Plot }
+import ./wind { Plot }
 
 pub fn with_server(scene: fn()) {
   scenarios.run(main, settings: ["AGENCY_NAME=agency", "AGENCY_PASSWORD=agency password"], scene)
@@ -54,36 +55,6 @@ test "no reply to another's write depends on gale's bid" with scenarios {
     _ = breeze.delete("{auction}/bid")
     _ = admit(agency, auction, "gale")
     _ = announce(agency)  // Its id mustn't count the bids.
-  })
-}
-
-test "a tie goes to the earlier bid, and replacing a bid gives up its place" with scenarios {
-  is_replaced = each(false, true)
-  with_server(() => {
-    (_, gale, breeze, auction) = set_up_auction()
-    for developer in [breeze, gale] { _ = bid(developer, auction, [offer("A", 100, 0)]) }
-    if is_replaced { _ = bid(breeze, auction, [offer("A", 100, 1)]) }
-
-    wait(1h)
-    expect winners(auction) == if is_replaced { "A gale 100.00" } else { "A breeze 100.00" }
-  })
-}
-
-test "a tie goes to the earlier bid, even if the clock is set back between the two" with scenarios {
-  is_restarted = each(false, true)
-  with_server(() => {
-    (_, gale, breeze, auction) = set_up_auction()
-    wait(30m)
-    expect bid(breeze, auction, [offer("A", 100, 0)]).status() == 204
-    move_clock(-20m)
-    if is_restarted {
-      scenarios.kill()
-      scenarios.start([])
-    }
-
-    expect bid(gale, auction, [offer("A", 100, 0)]).status() == 204
-    wait(1h)
-    expect winners(auction) == "A breeze 100.00"
   })
 }
 
@@ -131,138 +102,6 @@ test "a winner's other offers stay secret, whatever made them lose" with scenari
     wait(1h)
     expect winners(auction) == "A gale 100.00, B breeze 147.00"
     show_a_cancellation(agency)
-  })
-}
-
-// Waits until after closing, and returns the winners and the revenue.
-fn outcome_of(auction: Str) -> Text {
-  wait(1h)
-  "{winners(auction)}: {anonymous().get("{auction}/awards").json_at("revenue")}"
-}
-
-test "max_plots can give a developer its second choice, until the bid is replaced" with scenarios {
-  offers: List<Offer> = [offer("A", 200, 0), offer("C", 190, 10)]
-  (is_replaced, expected) = each(
-    (false, "A breeze 170.00, C gale 180.00: 350.00"),
-    (true, "A gale 200.00, C gale 180.00: 380.00"),
-  )
-  with_server(() => {
-    (_, gale, breeze, auction) = set_up_auction()
-    expect bid(gale, auction, offers, `"max_plots": 1`).status() == 204
-    if is_replaced { expect bid(gale, auction, offers).status() == 204 }
-    expect bid(breeze, auction, [offer("A", 170, 0)]).status() == 204
-    expect outcome_of(auction) == expected
-  })
-}
-
-test "max_plots may be above the published limit, which still applies" with scenarios {
-  offers: List<Offer> = [offer("A", 200, 0), offer("B", 190, 0), offer("C", 180, 0)]
-  with_server(() => {
-    (_, gale, _, auction) =
-      set_up_auction(readme_terms.replace(`"plot_limit": 3`, `"plot_limit": 2`))
-    expect bid(gale, auction, offers, `"max_plots": 3`).status() == 204
-    expect outcome_of(auction) == "A gale 200.00, B gale 190.00: 390.00"
-  })
-}
-
-const three_offers: List<Offer> = [offer("A", 200, 0), offer("B", 190, 0), offer("C", 100, 0)]
-
-test "a developer wins one plot from a group, and can set max_plots as well" with scenarios {
-  (conditions, expected) = each(
-    (`"one_of": [["A", "B"]]`, "A breeze 150.00, B gale 190.00, C gale 100.00: 440.00"),
-    (`"one_of": [["A", "B"]], "max_plots": 1`, "A breeze 150.00, B gale 190.00: 340.00"),
-    (`"one_of": []`, "A gale 200.00, B gale 190.00, C gale 100.00: 490.00"),
-  )
-  with_server(() => {
-    (_, gale, breeze, auction) = set_up_auction()
-    expect bid(gale, auction, three_offers, conditions).status() == 204
-    expect bid(breeze, auction, [offer("A", 150, 0)]).status() == 204
-    expect outcome_of(auction) == expected
-  })
-}
-
-test "a tie goes to the earlier bid, as far as its conditions allow" with scenarios {
-  offers = ["A", "B", "C"].map(plot => offer(plot, 100, 0))
-  with_server(() => {
-    (_, gale, breeze, auction) = set_up_auction()
-    expect bid(gale, auction, offers, `"one_of": [["A", "B"]]`).status() == 204
-    expect bid(breeze, auction, offers, `"max_plots": 1`).status() == 204
-    expect outcome_of(auction) == "A gale 100.00, B breeze 100.00, C gale 100.00: 300.00"
-  })
-}
-
-// Sends bids whose conditions are malformed. Returns each reply, with some words that it should
-// have.
-fn send_malformed_bids(gale: TestClient, auction: Str) -> List<(Reply, Text)> {
-  var replies = List<(Reply, Text)>()
-  for most in ["0", "17", "1.5", "null", `"1"`] {
-    replies.push((bid(gale, auction, three_offers, `"max_plots": ` + most), "max_plots"))
-  }
-
-  for most in ["-1", "100.01", "5.001", "null"] {
-    offers =
-      json.encode(three_offers).replace(`"plot":"C"`, `"plot":"C","max_lost_percent":` + most)
-    replies.push((gale.put("{auction}/bid", `{"offers":` + offers + "}"), "max_lost_percent"))
-  }
-
-  one_of_mistakes = [
-    (`[["A"]]`, "must name 2 to 16 plots"),
-    (`[[]]`, "must name 2 to 16 plots"),
-    (`[["A", "A"]]`, "no plot named twice"),
-    (`[["A", "B"], ["B", "C"]]`, "no plot named twice"),
-    (`[["A", "Z"]]`, "doesn't offer for"),
-    (`["A", "B"]`, "one_of"),
-    ("null", "one_of"),
-  ]
-  for (groups, words) in one_of_mistakes {
-    replies.push((bid(gale, auction, three_offers, `"one_of": ` + groups), words))
-  }
-
-  without_c = bid(gale, auction, three_offers[..2], `"one_of": [["A", "C"]]`)
-  replies.push((without_c, "doesn't offer for"))
-  replies
-}
-
-test "a malformed condition is refused, and the earlier bid keeps its place" with scenarios {
-  with_server(() => {
-    (_, gale, breeze, auction) = set_up_auction()
-    expect bid(gale, auction, three_offers, `"one_of": [["A", "B"]]`).status() == 204
-    sealed = gale.get("{auction}/bid").body
-    _ = bid(breeze, auction, [offer("C", 100, 0)])
-    for (refusal, words) in send_malformed_bids(gale, auction) {
-      expect refusal.status() == 400 and refusal.text_at("message").contains(words)
-    }
-
-    scenarios.kill()
-    scenarios.start([])
-    expect gale.get("{auction}/bid").body == sealed
-    expect gale.get("{auction}/bid").json_at("one_of") == `[["A","B"]]`
-
-    wait(1h)
-    expect winners(auction) == "A gale 200.00, C gale 100.00"
-  })
-}
-
-test "a plot stays empty to keep a neighbor within its max_lost_percent" with scenarios {
-  (most, expected) = each(
-    (Percentage(6), "A breeze 100.00, C gale 290.00: 390.00"),
-    (Percentage(5.99), "C gale 300.00: 300.00"),
-    (Percentage(24), "A breeze 100.00, B breeze 120.00, C gale 260.00: 480.00"),
-  )
-  with_server(() => {
-    (_, gale, breeze, auction) = set_up_auction()
-    expect bid(gale, auction, [offer("C", 300, 10, max_lost_percent: most)]).status() == 204
-    expect bid(breeze, auction, [offer("A", 100, 0), offer("B", 120, 0)]).status() == 204
-    expect outcome_of(auction) == expected
-  })
-}
-
-test "max_lost_percent counts the developer's own farms" with scenarios {
-  offers: List<Offer> = [offer("A", 100, 0), offer("B", 120, 0, max_lost_percent: 17.99)]
-  with_server(() => {
-    (_, gale, _, auction) = set_up_auction()
-    expect bid(gale, auction, offers).status() == 204
-    expect outcome_of(auction) == "B gale 120.00: 120.00"
   })
 }
 
@@ -319,22 +158,6 @@ test "only its developer reads a max_lost_percent, before and after closing" wit
       }
 
       wait(1h)
-    }
-  })
-}
-
-test "a developer reads back just the conditions that its latest bid set" with scenarios {
-  with_server(() => {
-    (_, gale, _, auction) = set_up_auction()
-    offers: List<Offer> = [offer("A", 200, 0), offer("B", 190, 0)]
-    picky: List<Offer> = [offer("A", 200, 0, max_lost_percent: 0), offers[1]]
-    conditions = `"max_plots":16,"one_of":[["B","A"]]`
-    expect bid(gale, auction, picky, conditions).status() == 204
-    expect gale.get("{auction}/bid").contains(`"offers":` + json.encode(picky) + "," + conditions)
-
-    expect bid(gale, auction, offers).status() == 204
-    for name in ["max_plots", "one_of", "max_lost_percent"] {
-      expect not gale.get("{auction}/bid").contains(name)
     }
   })
 }
@@ -709,101 +532,6 @@ test "whatever fails as a hold ends, the auction is awarded unless a cancellatio
       expect reply.end is not :status(409)
     } else {
       expect reply.end is not :status(200) and winners(auction) == "A gale 200.00, C gale 180.00"
-    }
-  })
-}
-
-const a_alone: List<Offer> = [offer("A", 200, 0)]
-
-// Gale and then breeze bid 200 for A. Returns gale and the auction's path.
-fn set_up_tie() -> (TestClient, Text) {
-  (_, gale, breeze, auction) = set_up_auction()
-  for developer in [gale, breeze] { expect bid(developer, auction, a_alone).status() == 204 }
-  wait(1s)
-  (gale, auction)
-}
-
-test "sending the same bid again keeps its place in a tie, until closing" with scenarios {
-  // The first bid was sent with 200.00, and with no `one_of`.
-  again = each(
-    `{"offers": [{"plot": "A", "price": 200, "discount_per_step": 0}]}`,
-    `{"offers": [{"plot": "A", "price": 200.00, "discount_per_step": 0.00}], "one_of": []}`,
-  )
-  with_server(() => {
-    (gale, auction) = set_up_tie()
-    sealed = gale.get("{auction}/bid").body
-    expect gale.put("{auction}/bid", again).status() == 204
-    expect gale.get("{auction}/bid").body == sealed
-
-    wait(1h)
-    expect winners(auction) == "A gale 200.00"
-    expect is_conflict(gale.put("{auction}/bid", again), "closed")
-  })
-}
-
-type Detour = adds_a_condition | withdraws | bids_more
-
-test "any other bid gives up that place, and so does withdrawing" with scenarios {
-  detour = each(Detour.all)
-  with_server(() => {
-    (gale, auction) = set_up_tie()
-    reply = match detour {
-      :adds_a_condition => bid(gale, auction, a_alone, `"max_plots": 1`)
-      :withdraws => gale.delete("{auction}/bid")
-      :bids_more => bid(gale, auction, [offer("A", 201, 0)])
-    }
-
-    expect reply.status() == 204
-    if detour is not :adds_a_condition { expect bid(gale, auction, a_alone).status() == 204 }
-    wait(1h)
-    expect winners(auction) == "A breeze 200.00"
-  })
-}
-
-const a_and_b: List<Offer> = [offer("A", 200, 0), offer("B", 10, 0)]
-
-// These all tie for A, and each differs from another in just one thing, or in its order.
-const tied_bids: List<(List<Offer>, Text)> = [
-  (a_and_b, ""),
-  (a_alone, ""),
-  (a_and_b.reversed(), ""),
-  ([a_and_b[0], offer("B", 10.01, 0)], ""),
-  ([a_and_b[0], offer("B", 10, 1)], ""),
-  ([a_and_b[0], offer("B", 10, 0, max_lost_percent: 100)], ""),
-  (a_and_b, `"max_plots": 16`),
-  (a_and_b, `"one_of": [["A", "B"]]`),
-  (a_and_b, `"one_of": [["B", "A"]]`),
-]
-
-test "of any two bids in a row, the second keeps the first's place exactly if they're the same"
-    with scenarios {
-  first = each(0..tied_bids.size)
-  with_server(() => {
-    (agency, gale, breeze) = (log_in("agency"), sign_up("gale"), sign_up("breeze"))
-    (first_offers, first_conditions) = tied_bids[first]
-    auctions = tied_bids.map(((offers, conditions)) => {
-      auction = announce(agency, [gale, breeze])
-      expect bid(gale, auction, a_alone).status() == 204
-      expect bid(gale, auction, first_offers, first_conditions).status() == 204
-      expect bid(breeze, auction, a_alone).status() == 204
-      expect bid(gale, auction, offers, conditions).status() == 204
-      auction
-    })
-
-    wait(1h + 1m)
-    for second, auction in auctions {
-      expect winners(auction) == if second == first { "A gale 200.00" } else { "A breeze 200.00" }
-    }
-  })
-}
-
-test "whatever fails, a bid counts if it or a repeat that overlaps it is accepted" with scenarios {
-  with_server(() => {
-    (_, gale, _, auction) = set_up_auction()
-    expect bid(gale, auction, gale_offers).status() == 204
-    replies = simulate(() => tasks.map_index(2, _ => bid(gale, auction, a_alone)))
-    if replies.any(reply => reply.end is :status(204)) {
-      expect gale.get("{auction}/bid").int_at("offers.size") == 1
     }
   })
 }

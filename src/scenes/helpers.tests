@@ -51,6 +51,9 @@ pub const readme_terms = `
 // The README's first bid.
 pub const gale_offers: List<Offer> = [offer("A", 200, 20), offer("B", 80, 10), offer("C", 200, 20)]
 
+// These have no discounts, so only a condition or a rival keeps one from winning.
+pub const three_offers: List<Offer> = [offer("A", 200, 0), offer("B", 190, 0), offer("C", 100, 0)]
+
 pub const shipping_lane = "Plot C is in a shipping lane"
 
 pub fn admit(client: TestClient, auction: Str, name: Str) -> Reply {
