@@ -1,7 +1,7 @@
 // Starts the server for the scenes in src/scenes/, and tests all of its routes at once.
 import server/access_test { Customer }
 import server/request_search
-import server/scenarios
+import server/scenarios { anonymous }
 import ./pricing { Offer }
 import ./samples { offer }
 import ./scenes/helpers { announce, bid, log_in, readme_terms, renew_password, sign_up }
@@ -17,6 +17,13 @@ pub fn with_server(scene: fn()) {
 pub fn with_saved_data(journal: [u8], scene: fn()) {
   settings: List<Text> = ["AGENCY_NAME=agency2", "AGENCY_PASSWORD=agency2 password"]
   scenarios.run(main, settings: settings, files: [("data/state.1", journal)], scene)
+}
+
+test "anyone can ask whether the server is up" {
+  with_server(() => {
+    reply = anonymous().get("/healthz")
+    expect reply.status() == 200 and reply.body == "ok"
+  })
 }
 
 // The tests below find each route by themselves, starting from this developer.

@@ -4,8 +4,8 @@ import server/scenarios { TestClient, anonymous, as_user, wait }
 import ../main { with_server }
 import ../samples { offer }
 import ./helpers {
-  announce, bid, cancel, change_password, gale_offers, log_in, readme_terms, set_up_auction,
-  sign_up, try_login,
+  announce, bid, cancel, change_password, gale_offers, is_conflict, is_refusal, log_in,
+  readme_terms, set_up_auction, sign_up, try_join, try_login,
 }
 
 with scenarios
@@ -15,6 +15,30 @@ fn is_signed_in(client: TestClient) -> Bool {
   status = client.get("/auctions/unknown/bid").status()
   expect status == 404 or status == 401
   status == 404
+}
+
+test "a name has at most 64 bytes and no slash, and can't be taken again in another case" {
+  with_server(() => {
+    _ = sign_up("gale")
+    expect is_conflict(try_join("GALE"), "taken")
+    for name in ["a/b", "a".repeat(65)] { expect is_refusal(try_join(name), 400, "bad_name") }
+    expect try_join("a".repeat(64)).status() == 200
+  })
+}
+
+test "logging out ends just that token, even after a restart" {
+  with_server(() => {
+    (_, first, _, auction) = set_up_auction()
+    expect bid(first, auction, gale_offers).status() == 204
+    second = as_user("gale").with_login(try_login("GALE", "gale password"))
+    expect second.post("/logout", "").status() == 204
+    for _ in 0..2 {
+      expect second.get("{auction}/bid").status() == 401
+      expect second.post("/logout", "").status() == 401
+      expect first.get("{auction}/bid").status() == 200
+      scenarios.start([])
+    }
+  })
 }
 
 test "behind a proxy, a stranger's guesses hold up a login only if the server isn't told of it" {

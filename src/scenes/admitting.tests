@@ -1,9 +1,8 @@
 // Admitting developers to an auction.
-import json
-import server/scenarios { anonymous, as_user, wait }
+import server/scenarios { as_user, wait }
 import ../main { with_server }
 import ../samples { offer }
-import ./helpers { admit, announce, bid, log_in, sign_up, winners }
+import ./helpers { admit, announce, bid, log_in, sign_up, try_join, winners }
 
 with scenarios
 
@@ -43,8 +42,7 @@ test "a developer can be admitted and win under any name that it can sign up wit
   with_server(() => {
     agency = log_in("agency")
     auction = announce(agency)
-    login = json.object().put("name", name).put("password", "a long password").finish()
-    developer = as_user(name).with_login(anonymous().post("/join", login))
+    developer = as_user(name).with_login(try_join(name))
     expect admit(agency, auction, name).status() == 204
     _ = bid(developer, auction, [offer("A", 100, 0)])
 

@@ -1,7 +1,7 @@
 // Announcing an auction, and showing its terms.
-import server/scenarios { anonymous }
+import server/scenarios { Reply, anonymous }
 import ../main { with_server }
-import ./helpers { announce, log_in, readme_terms, sign_up }
+import ./helpers { announce, log_in, readme_terms, sign_up, terms_named }
 
 with scenarios
 
@@ -34,6 +34,34 @@ test "terms that make no sense are refused" {
   })
 }
 
+test "a map has 1 to 16 plots" {
+  with_server(() => {
+    agency = log_in("agency")
+    for (count, status) in [(0, 400), (1, 201), (16, 201), (17, 400)] {
+      terms = terms_named("Bank", List.filled_by(count, at => "Plot {at}"))
+      expect agency.post("/auctions", terms).status() == status
+    }
+  })
+}
+
+test "a past closing time is refused first, then a bad title, and then a bad plot name" {
+  refusals = [
+    (terms_named(" ", [" "]).replace("T10:00", "T08:00"), "closes_at must be in the future"),
+    (terms_named(" ", [" "]), "the title can't be all white space, or have a control character"),
+    (
+      terms_named("Bank", [" "]),
+      "a plot's name can't begin or end with white space, or have a control character",
+    ),
+  ]
+  with_server(() => {
+    agency = log_in("agency")
+    for (terms, message) in refusals {
+      refusal = agency.post("/auctions", terms)
+      expect refusal.status() == 400 and refusal.text_at("message") == message
+    }
+  })
+}
+
 test "anyone can see the terms, and what each farm would take from each plot" {
   with_server(() => {
     auction = anonymous().get(announce(log_in("agency")))
@@ -43,13 +71,33 @@ test "anyone can see the terms, and what each farm would take from each plot" {
   })
 }
 
+// Returns the path of each auction on this page.
+fn listed_in(page: Reply) -> List<Text> {
+  List.filled_by(page.int_at("auctions.size"), at => "/auctions/{page.text_at("auctions.{at}.id")}")
+}
+
 test "auctions are listed in pages, newest first" {
   with_server(() => {
     agency = log_in("agency")
     (older, newer) = (announce(agency), announce(agency))
     first = anonymous().get("/auctions?limit=1")
     second = anonymous().get("/auctions?limit=1&from={first.text_at("next")}")
-    expect "/auctions/{first.text_at("auctions.0.id")}" == newer
-    expect "/auctions/{second.text_at("auctions.0.id")}" == older
+    expect listed_in(first) == [newer] and listed_in(second) == [older]
+  })
+}
+
+test "a page has 50 auctions, or a limit from 1 to 200" {
+  with_server(() => {
+    agency = log_in("agency")
+    newest_first = List.filled_by(51, _ => announce(agency)).reversed()
+    first = anonymous().get("/auctions")
+    expect listed_in(first) == newest_first[..50]
+    last = anonymous().get("/auctions?from={first.text_at("next")}")
+    expect listed_in(last) == newest_first[50..] and not last.body.contains(`"next"`)
+
+    expect listed_in(anonymous().get("/auctions?limit=200")) == newest_first
+    for limit in [0, 201] {
+      expect anonymous().get("/auctions?limit={limit}").status() == 400
+    }
   })
 }

@@ -1,8 +1,11 @@
 // Deciding an auction, and publishing its awards.
+import json
 import server/scenarios { anonymous, wait }
 import ../main { with_server }
 import ../samples { offer }
-import ./helpers { announce, bid, set_up_auction, wait_until, winners }
+import ../terms { Terms }
+import ../wind { Plot, Rose }
+import ./helpers { announce, bid, readme_terms, set_up_auction, wait_until, winners }
 
 with scenarios
 
@@ -27,6 +30,48 @@ test "closing publishes the awards, with the discounts explained and the buffers
         + `That is 3 whole steps of 5.00% at 7.50 each, so it gets 22.50 off and pays 97.50."}`
     expect published.json_at("empty_plots") == `[{"plot":"A","buffer_for":["B","C"]}]`
     expect not published.contains("67.89")
+  })
+}
+
+// The README's terms with two winds, a diagonal neighbor and a plot that's out of reach.
+fn scattered_terms() -> Text {
+  var terms = json.decode<Terms>(readme_terms)
+  terms.site.plots = [
+    Plot { name: "A", east: 0, north: 0 },
+    Plot { name: "B", east: 1_000, north: 1_000 },
+    Plot { name: "C", east: -1_000, north: 0 },
+    Plot { name: "D", east: 9_000, north: 0 },
+  ]
+  terms.site.wind_from = Rose { sw: 60, w: 40 }
+  json.encode(terms)
+}
+
+test "an empty plot is a buffer for just the awarded plots that it would take wind from" {
+  with_server(() => {
+    (_, gale, breeze, auction) = set_up_auction(scattered_terms())
+    expect anonymous().get(auction).json_at("shadows")
+      == `[{"plot":"A","upwind_plot":"C","lost_percent":9.60},`
+        + `{"plot":"B","upwind_plot":"A","lost_percent":10.42},`
+        + `{"plot":"B","upwind_plot":"C","lost_percent":2.53}]`
+    expect bid(gale, auction, [offer("A", 100, 0)]).status() == 204
+    expect bid(breeze, auction, [offer("B", 200, 15)]).status() == 204
+
+    wait(1h)
+    expect winners(auction) == "A gale 100.00, B breeze 170.00"
+    published = anonymous().get("{auction}/awards")
+    expect published.int_at("awards.1.steps") == 2 and published.json_at("revenue") == "270.00"
+    expect published.json_at("empty_plots")
+      == `[{"plot":"C","buffer_for":["A","B"]},{"plot":"D","buffer_for":[]}]`
+  })
+}
+
+test "with no bids, every plot is empty and a buffer for nothing" {
+  with_server(() => {
+    (_, _, _, auction) = set_up_auction(scattered_terms())
+    wait(1h)
+    expect anonymous().get("{auction}/awards").body
+      == `{"revenue":0.00,"awards":[],"empty_plots":[{"plot":"A","buffer_for":[]},`
+        + `{"plot":"B","buffer_for":[]},{"plot":"C","buffer_for":[]},{"plot":"D","buffer_for":[]}]}`
   })
 }
 

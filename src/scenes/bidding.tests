@@ -1,9 +1,13 @@
 // Sealing, replacing and withdrawing a bid, up to the moment of closing.
 import tasks
-import server/scenarios { Reply, TestClient, move_clock, wait }
+import server/scenarios { Reply, TestClient, anonymous, move_clock, wait }
 import ../main { with_server }
+import ../pricing { Offer }
 import ../samples { offer }
-import ./helpers { announce, bid, log_in, set_up_auction, sign_up, wait_until, winners }
+import ./helpers {
+  announce, bid, cancel, is_conflict, is_refusal, log_in, set_up_auction, sign_up, wait_until,
+  winners,
+}
 
 with scenarios
 
@@ -37,6 +41,54 @@ test "a bid takes an admission, and one offer each for plots on the map" {
     surcharge = `{"offers":[{"plot":"A","price":100,"discount_per_step":-1}]}`
     expect gale.put("{auction}/bid", surcharge).status() == 400
     expect gale.get("{auction}/bid").status() == 404
+  })
+}
+
+test "a price has two decimal places, and is at most a trillion" {
+  with_server(() => {
+    (_, gale, _, auction) = set_up_auction()
+    for (price, status) in [("1000000000000", 204), ("1000000000000.01", 400), ("200.001", 400)] {
+      body = `{"offers": [{"plot": "A", "discount_per_step": 0, "price": ` + price + "}]}"
+      expect gale.put("{auction}/bid", body).status() == status
+    }
+  })
+}
+
+test "a bid gets the first refusal that applies" {
+  off_the_map: List<Offer> = [offer("Z", 200, 0)]
+  with_server(() => {
+    (agency, gale, breeze) = (log_in("agency"), sign_up("gale"), sign_up("breeze"))
+    auction = announce(agency, [gale])
+    expect bid(anonymous(), auction, off_the_map).status() == 401
+    expect bid(gale, "/auctions/unknown", off_the_map).status() == 404
+    expect is_refusal(bid(breeze, auction, off_the_map), 403, "not_admitted")
+    expect is_refusal(bid(gale, auction, off_the_map), 400, "unknown_plot")
+    expect is_refusal(bid(agency, auction, [offer("A", 200, 0)]), 403, "not_admitted")
+    for path in [auction, "/auctions/unknown"] { expect bid(gale, path, []).status() == 400 }
+
+    wait(1h)
+    for developer in [breeze, gale] {
+      expect is_conflict(bid(developer, auction, off_the_map), "closed")
+    }
+
+    expect is_conflict(bid(agency, auction, [offer("A", 200, 0)]), "closed")
+    expect bid(gale, auction, []).status() == 400
+  })
+}
+
+test "a bid that repeats an idempotency-key gets its first reply, and seals nothing" {
+  offers: List<Offer> = [offer("A", 200, 0)]
+  with_server(() => {
+    (agency, gale, _, auction) = set_up_auction()
+    with_key = gale.with_header("idempotency-key", "first-bid")
+    expect bid(with_key, auction, offers).status() == 204
+    expect gale.delete("{auction}/bid").status() == 204
+    expect bid(with_key, auction, offers).status() == 204
+    expect gale.get("{auction}/bid").status() == 404
+
+    expect cancel(agency, auction).status() == 200
+    expect bid(with_key, auction, offers).status() == 204
+    expect is_conflict(bid(gale, auction, offers), "cancelled")
   })
 }
 

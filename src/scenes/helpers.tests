@@ -15,6 +15,10 @@ pub fn log_in(name: Str) -> TestClient {
     .with_login(anonymous().post("/login", "name={name}&password={name}+password", :form))
 }
 
+pub fn try_join(name: Str, password: Str = "a long password") -> Reply {
+  anonymous().post("/join", json.object().put("name", name).put("password", password).finish())
+}
+
 pub fn try_login(name: Str, password: Str) -> Reply {
   anonymous().post("/login", json.object().put("name", name).put("password", password).finish())
 }
@@ -47,6 +51,18 @@ pub const readme_terms = `
     }
   }
   `
+
+// Returns the README's terms with this title and a row of these plots, which needn't be valid.
+pub fn terms_named(title: Str, names: [Text]) -> Text {
+  plots = List.filled_by(names.size, at => {
+    json.object().put("name", names[at]).put("east", 1_000 * at).put("north", 0).finish()
+  })
+
+  (before, _) = readme_terms.cut('[')
+  (_, after) = readme_terms.cut(']')
+  terms = "{before}[{plots.join(", ")}]{after else panic("the terms list their plots")}"
+  terms.replace(`"Outer Bank"`, json.quote(title))
+}
 
 // The README's first bid.
 pub const gale_offers: List<Offer> = [offer("A", 200, 20), offer("B", 80, 10), offer("C", 200, 20)]
@@ -105,6 +121,8 @@ pub fn winners(auction: Str) -> Text {
   awards.join(", ").replace(`"`, "")
 }
 
-pub fn is_conflict(reply: Reply, code: Str) -> Bool {
-  reply.status() == 409 and reply.text_at("error") == code
+pub fn is_refusal(reply: Reply, status: Int, code: Str) -> Bool {
+  reply.status() == status and reply.text_at("error") == code
 }
+
+pub fn is_conflict(reply: Reply, code: Str) -> Bool { is_refusal(reply, 409, code) }

@@ -4,21 +4,11 @@ import server/scenarios { anonymous, wait }
 import ../main { with_saved_data, with_server }
 import ../samples { offer }
 import ../terms { Terms }
-import ../wind { Plot }
 import ./helpers {
-  admit, announce, bid, cancel, gale_offers, log_in, readme_terms, set_up_auction, sign_up, winners,
+  admit, announce, bid, cancel, gale_offers, log_in, set_up_auction, sign_up, terms_named, winners,
 }
 
 with scenarios
-
-// Returns the README's terms with these texts.
-fn terms_named(title: Str, plots: [Text]) -> Text {
-  var terms = json.decode<Terms>(readme_terms)
-  terms.title = title
-  terms.site.plots =
-    List.filled_by(plots.size, at => Plot { name: plots[at], east: 1_000 * at, north: 0 })
-  json.encode(terms)
-}
 
 test "a title or a plot's name that can't be read or told apart is refused" {
   with_server(() => {
@@ -34,6 +24,16 @@ test "a title or a plot's name that can't be read or told apart is refused" {
     expect anonymous().get("/auctions").int_at("auctions.size") == 0
     good = terms_named("Bank", ["North 1", "Île 2", "A", "a"])
     expect agency.post("/auctions", good).status() == 201
+  })
+}
+
+test "a title has at most 200 bytes, and a plot's name 80" {
+  (title, name) = ("ø".repeat(100), "ø".repeat(40))
+  with_server(() => {
+    agency = log_in("agency")
+    expect agency.post("/auctions", terms_named(title, [name])).status() == 201
+    expect agency.post("/auctions", terms_named(title + "a", [name])).status() == 400
+    expect agency.post("/auctions", terms_named(title, [name + "a"])).status() == 400
   })
 }
 
@@ -84,7 +84,8 @@ test "saved auctions with such texts still open and work" {
     cancelled = "/auctions/{listed.text_at("auctions.0.id")}"
     expect anonymous().get(cancelled).text_at("cancellation.reason") == "\u{0}"
     auction = "/auctions/{listed.text_at("auctions.1.id")}"
-    expect anonymous().get(auction).json_at("terms") == terms_named(" ", ["A", "A ", " "])
+    expect anonymous().get(auction).json_at("terms")
+      == json.encode(json.decode<Terms>(terms_named(" ", ["A", "A ", " "])))
 
     gale = sign_up("gale")
     expect admit(log_in("agency2"), auction, "gale").status() == 204
