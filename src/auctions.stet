@@ -4,7 +4,8 @@ import json { Json }
 import server/http { Anyone, Created, Reply, Request, Response, Staff }
 import server/saved_state { Tx }
 import server/verbs { Verbs }
-import ./state { Auction, Cancellation, Reason, State, database }
+import ./stages { Cancellation }
+import ./state { Auction, Reason, State, database }
 import ./terms { Terms }
 import ./texts
 import ./wind { Shadow }

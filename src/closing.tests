@@ -1,7 +1,8 @@
 // These tests cancel an auction between the steps of its decision.
 import server/private_rows { Private }
 import ./samples { offer, sample_terms }
-import ./state { Bidder, Cancellation, SealedBid, Stage }
+import ./stages { Cancellation, Stage }
+import ./state { Bidder, SealedBid }
 
 const closing_time = Moment.epoch() + 1h
 

@@ -6,7 +6,8 @@ import server/store
 import ./access
 import ./conditions { Conditions }
 import ./fairness { are_fair, are_right }
-import ./pricing { Award, Offers }
+import ./pricing { Offers }
+import ./stages { Cancellation, Stage }
 import ./terms { Terms }
 import ./texts
 
@@ -15,17 +16,6 @@ pub const agency_role = 1
 
 pub type Reason = Text
   where 1 <= it.size <= 500 and not it.is_blank(), "must be 1 to 500 bytes, and not all white space"
-
-pub data Cancellation { reason: Reason, cancelled_at: Moment }
-
-// Closing is saved, so that setting the clock back can't reopen an auction. One that closes late is
-// `held` first, so that the agency has time to cancel it. Only a `closed` one is decided.
-pub type Stage =
-  | open
-  | held(until: Moment)
-  | closed
-  | awarded(List<Award>)
-  | cancelled(Cancellation)
 
 pub data Auction { terms: Terms, stage: Stage = :open }
 
@@ -97,6 +87,99 @@ pub fn State.open_auction(self, id: Str, now: Moment) -> Auction {
   auction
 }
 
+pub State is saved_state.Stored {
+  keeps_members = true
+  keeps_jobs = true
+
+  // A change that breaks a rule isn't saved, and each `proved require` shows that none could.
+  fn rules(before: State, after: State, edit tx: Tx) {
+    // A new table won't compile until it's listed here. Give it a rule, and test that in
+    // state.tests.
+    State { auctions: _, bidders: _, bids: _ } = after
+
+    var kept = tx.keeps_rule("published terms never change", keeps_terms(before, after))
+    proved require kept
+
+    kept = tx.keeps_rule(
+      "an auction moves only as `stages.can_move` allows",
+      keeps_stages(before, after, tx),
+    )
+    proved require kept
+
+    kept = tx.keeps_rule(
+      "a new auction's title and plot names can be read",
+      adds_good_names(before, after),
+    )
+    proved require kept
+
+    kept =
+      tx.keeps_rule("a new cancellation's reason can be read", adds_good_reasons(before, after))
+    proved require kept
+
+    kept = tx.keeps_rule("awards are fair to the sealed bids", adds_fair_awards(before, after))
+    proved require kept
+
+    kept = tx.keeps_rule(
+      "only the agency admits a bidder, before closing and for good",
+      keeps_admissions(before, after, tx),
+    )
+    proved require kept
+
+    kept = tx.keeps_rule("only its developer changes a bid", changes_own_bids(before, after, tx))
+    proved require kept
+
+    kept = tx.keeps_rule(
+      "a bid changes only after admission and before closing",
+      changes_bids_in_time(before, after, tx),
+    )
+    proved require kept
+
+    // This is only proved, and never runs.
+    if not tx.skips_proof {
+      proved require adds_right_awards(before, after)
+    }
+  }
+}
+
+fn keeps_terms(before: State, after: State) -> Bool {
+  after.auctions.all_changes(before.auctions, (_, earlier, later) => {
+    earlier is none or earlier?.terms == later?.terms
+  })
+}
+
+fn keeps_stages(before: State, after: State, tx: Tx) -> Bool {
+  is_agency = tx.role >= agency_role
+  after.auctions.all_changes(before.auctions, (_, earlier, later) => {
+    some(auction) = later else return false  // An auction is never removed.
+    earlier?.stage == auction.stage
+      or stages.can_move(earlier?.stage, auction.stage, auction.terms.closes_at, tx.now, is_agency)
+  })
+}
+
+// An older auction may have texts that are refused today, so these two test only new ones.
+fn adds_good_names(before: State, after: State) -> Bool {
+  after.auctions.all_changes(before.auctions, (_, earlier, later) => {
+    (none, some(terms)) = (earlier?.terms, later?.terms) else return true
+    texts.is_good_title(terms.title)
+      and terms.site.plots.all(plot => texts.is_good_plot_name(plot.name))
+  })
+}
+
+fn adds_good_reasons(before: State, after: State) -> Bool {
+  after.auctions.all_changes(before.auctions, (_, earlier, later) => {
+    some(:cancelled(cancellation)) = later?.stage else return true
+    earlier?.stage == later?.stage or texts.is_good_reason(cancellation.reason)
+  })
+}
+
+fn adds_fair_awards(before: State, after: State) -> Bool {
+  after.auctions.all_changes(before.auctions, (id, earlier, later) => {
+    (some(:closed), some(:awarded(awards))) = (earlier?.stage, later?.stage) else return true
+    (terms, bids) = access.open_bids(before, id)
+    are_fair(terms, bids, awards)
+  })
+}
+
 // Any new awards are right for that auction's terms and sealed bids.
 spec fn adds_right_awards(before: State, after: State) -> Bool {
   every id: Text {
@@ -107,129 +190,20 @@ spec fn adds_right_awards(before: State, after: State) -> Bool {
   }
 }
 
-pub State is saved_state.Stored {
-  keeps_members = true
-  keeps_jobs = true
+fn keeps_admissions(before: State, after: State, tx: Tx) -> Bool {
+  after.bidders.all_changes(before.bidders, ((id, _), earlier, _) => {
+    earlier is none and tx.role >= agency_role and before.is_open(id, tx.now)
+  })
+}
 
-  fn rules(before: State, after: State, edit tx: Tx) {
-    // A new table won't compile until it's listed here. Give it a rule, and test that in
-    // state.tests.
-    State { auctions, bidders, bids } = after
+fn changes_own_bids(before: State, after: State, tx: Tx) -> Bool {
+  after.bids.all_changes(before.bids, ((_, member), _, later) => {
+    member == tx.user_id and (later is none or later?.owner == member)
+  })
+}
 
-    by_agency = auctions.all_changes(before.auctions, (_, earlier, _) => {
-      earlier is not none or tx.role >= agency_role
-    })
-
-    kept_by_agency = tx.keeps_rule("only the agency announces an auction", by_agency)
-    proved require kept_by_agency
-
-    same_terms = auctions.all_changes(before.auctions, (_, earlier, later) => {
-      earlier is none or earlier?.terms == later?.terms
-    })
-
-    kept_same_terms = tx.keeps_rule("published terms never change", same_terms)
-    proved require kept_same_terms
-
-    good_names = auctions.all_changes(before.auctions, (_, earlier, later) => {
-      (none, some(terms)) = (earlier?.terms, later?.terms) else return true
-      texts.is_good_title(terms.title)
-        and terms.site.plots.all(plot => texts.is_good_plot_name(plot.name))
-    })
-
-    kept_good_names = tx.keeps_rule("a new auction's title and plot names can be read", good_names)
-    proved require kept_good_names
-
-    in_order = auctions.all_changes(
-      before.auctions,
-      (id, earlier, later) => match (earlier?.stage, later?.stage) {
-        (none, some(:open)) | (some(:closed), some(:awarded(_))) => true
-        (some(:open), some(:held(_)) | some(:closed)) => not before.is_open(id, tx.now)
-        (some(:held(until)), some(:closed)) => until <= tx.now
-        (some(:open) | some(:held(_)) | some(:closed), some(:cancelled(_))) => true
-        (old_stage, new_stage) => old_stage == new_stage
-      },
-    )
-
-    kept_in_order =
-      tx.keeps_rule("an auction never closes or ends its hold early, and is awarded once", in_order)
-    proved require kept_in_order
-
-    held_if_late = auctions.all_changes(before.auctions, (_, earlier, later) => {
-      some(auction) = earlier else return true
-      is_late = tx.now > auction.terms.closes_at + 1m
-      match (auction.stage, later?.stage) {
-        (:open, some(:closed)) => not is_late
-        (:open, some(:held(until))) => is_late and until == tx.now + 24h
-        else => true
-      }
-    })
-
-    kept_held_if_late =
-      tx.keeps_rule("a closing is held for a day exactly if it's over a minute late", held_if_late)
-    proved require kept_held_if_late
-
-    cancelled_by_agency = auctions.all_changes(before.auctions, (_, earlier, later) => {
-      some(:cancelled(cancellation)) = later?.stage else return true
-      earlier?.stage == later?.stage
-        or (tx.role >= agency_role and cancellation.cancelled_at == tx.now)
-    })
-
-    kept_cancelled_by_agency =
-      tx.keeps_rule("only the agency cancels an auction, at the time shown", cancelled_by_agency)
-    proved require kept_cancelled_by_agency
-
-    good_reasons = auctions.all_changes(before.auctions, (_, earlier, later) => {
-      some(:cancelled(cancellation)) = later?.stage else return true
-      earlier?.stage == later?.stage or texts.is_good_reason(cancellation.reason)
-    })
-
-    kept_good_reasons = tx.keeps_rule("a new cancellation's reason can be read", good_reasons)
-    proved require kept_good_reasons
-
-    stays_cancelled = auctions.all_changes(before.auctions, (_, earlier, later) => {
-      earlier?.stage is not some(:cancelled(_)) or earlier?.stage == later?.stage
-    })
-
-    kept_stays_cancelled = tx.keeps_rule("a cancellation is final", stays_cancelled)
-    proved require kept_stays_cancelled
-
-    fair_awards = auctions.all_changes(before.auctions, (id, earlier, later) => {
-      (some(:closed), some(:awarded(awards))) = (earlier?.stage, later?.stage) else return true
-      (terms, opened) = access.open_bids(before, id)
-      are_fair(terms, opened, awards)
-    })
-
-    kept_fair_awards = tx.keeps_rule("awards are fair to the sealed bids", fair_awards)
-    proved require kept_fair_awards
-
-    // This is only proved, and never runs.
-    if not tx.skips_proof {
-      proved require adds_right_awards(before, after)
-    }
-
-    admitted_in_time = bidders.all_changes(before.bidders, ((id, _), earlier, _) => {
-      earlier is none and tx.role >= agency_role and before.is_open(id, tx.now)
-    })
-
-    kept_admitted_in_time = tx.keeps_rule(
-      "only the agency admits a bidder, before closing and for good",
-      admitted_in_time,
-    )
-    proved require kept_admitted_in_time
-
-    own_bids = bids.all_changes(before.bids, ((_, member), _, later) => {
-      member == tx.user_id and (later is none or later?.owner == member)
-    })
-
-    kept_own_bids = tx.keeps_rule("only its developer changes a bid", own_bids)
-    proved require kept_own_bids
-
-    bid_in_time = bids.all_changes(before.bids, ((id, member), _, _) => {
-      before.bidders.has((id, member)) and before.is_open(id, tx.now)
-    })
-
-    kept_bid_in_time =
-      tx.keeps_rule("a bid changes only after admission and before closing", bid_in_time)
-    proved require kept_bid_in_time
-  }
+fn changes_bids_in_time(before: State, after: State, tx: Tx) -> Bool {
+  after.bids.all_changes(before.bids, ((id, member), _, _) => {
+    before.bidders.has((id, member)) and before.is_open(id, tx.now)
+  })
 }

@@ -1,6 +1,6 @@
 // These tests break each rule in `State.rules` on purpose. The routes never do, so nothing else
 // would notice if a rule were weakened or removed.
-import ./pricing { Offer }
+import ./pricing { Award, Offer }
 import ./samples { offer, sample_terms }
 import ./wind { Plot }
 
@@ -160,6 +160,13 @@ test "only the agency cancels an auction, at the time shown" {
 
 test "a new cancellation's reason can be read" {
   expect not can_move(:open, cancelled_after(5m, "\u{0}"), 5m)
+}
+
+test "an auction begins open" {
+  stage = each(held_after(0s), Stage.closed, Stage.awarded([]), cancelled_after(0s))
+  expect not is_allowed(State {}, "agency", state => {
+    state.auctions.put("bank", Auction { terms: sample_terms(), stage })
+  })
 }
 
 test "published awards can't be cancelled" {
