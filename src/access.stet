@@ -38,7 +38,7 @@ pub fn open_bids(state: State, id: Str) -> (Terms, List<Bid>) {
       }
   }
 
-  auction = state.auctions.get(id) else panic("an auction is never removed")
+  auction = state.known_auction(id)
   if auction.stage is :open { panic("bids stay sealed until closing") }
   if auction.stage is :held(_) { panic("bids stay sealed during a hold") }
   if auction.stage is :cancelled(_) { panic("a cancelled auction's bids stay sealed") }

@@ -17,13 +17,16 @@ pub fn add_routes(edit router: http.Router<Text>) {
   router.read("GET /auctions/:id", show)
 }
 
+// What the public is told of an auction's `Stage`.
 pub type Status = open | closed | awarded | cancelled
 
-// An auction counts as closed from its closing time, even if that isn't saved yet.
 fn status_of(auction: Auction, now: Moment) -> Status {
   match auction.stage {
-    :open | :closed => if auction.is_open(now) { :open } else { :closed }
-    :held(_) => :closed
+    :open if auction.is_open(now) => :open
+
+    // The status `closed` covers three stages: one that's still `open` because its closing isn't
+    // saved yet, one that's held, and one that's being decided.
+    :open | :held(_) | :closed => :closed
     :awarded(_) => :awarded
     :cancelled(_) => :cancelled
   }

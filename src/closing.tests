@@ -1,7 +1,7 @@
 // These tests cancel an auction between the steps of its decision.
 import server/private_rows { Private }
 import ./samples { offer, sample_terms }
-import ./stages { Cancellation, Stage }
+import ./stages { Cancellation }
 import ./state { Bidder, SealedBid }
 
 const closing_time = Moment.epoch() + 1h
@@ -26,7 +26,7 @@ test "an auction that's cancelled before its search keeps its bids sealed, and i
   cancel(edit state)
   expect bids_to_decide(state, "bank") is none
 
-  publish(edit state, edit tx, "bank", none)
+  publish(edit state, edit tx, "bank", :skipped)
   expect state.auctions.get("bank")?.stage == cancelled
 }
 
@@ -37,6 +37,6 @@ test "the awards of an auction that's cancelled during its search are dropped" {
   expect decision.awards.size == 1
 
   cancel(edit state)
-  publish(edit state, edit tx, "bank", decision)
+  publish(edit state, edit tx, "bank", :finished(decision))
   expect state.auctions.get("bank")?.stage == cancelled
 }

@@ -67,6 +67,11 @@ fn State.is_open(self, id: Str, now: Moment) -> Bool {
   @auctions.get(id) is some(auction) and auction.stage is :open and now < auction.terms.closes_at
 }
 
+// Looks up an id that came from the tables or a job, and not from a request.
+pub fn State.known_auction(self, id: Str) -> Auction {
+  @auctions.get(id) else panic("an auction is never removed")
+}
+
 // Fails with 404 if there's no such auction, and with 409 if it has been cancelled.
 pub fn State.uncancelled_auction(self, id: Str) -> Auction {
   auction = error.found(@auctions.get(id))
@@ -150,7 +155,7 @@ fn keeps_terms(before: State, after: State) -> Bool {
 fn keeps_stages(before: State, after: State, tx: Tx) -> Bool {
   is_agency = tx.role >= agency_role
   after.auctions.all_changes(before.auctions, (_, earlier, later) => {
-    some(auction) = later else return false  // An auction is never removed.
+    some(auction) = later else return false
     earlier?.stage == auction.stage
       or stages.can_move(earlier?.stage, auction.stage, auction.terms.closes_at, tx.now, is_agency)
   })
