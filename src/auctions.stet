@@ -5,9 +5,9 @@ import server/http { Anyone, Created, Reply, Request, Response, Staff }
 import server/saved_state { Tx }
 import server/verbs { Verbs }
 import ./stages { Cancellation }
-import ./state { Auction, Reason, State, database }
+import ./state { Auction, State, database }
 import ./terms { Terms }
-import ./texts
+import ./texts { NewReason }
 import ./wind { Shadow }
 
 pub fn add_routes(edit router: http.Router<Text>) {
@@ -55,23 +55,13 @@ fn describe(id: Str, auction: Auction, now: Moment) -> AuctionResponse {
 fn announce(agency: Staff<Text>, request: Request, terms: Terms) -> Response {
   database.write(request, agency, (state, tx) => {
     error.check(tx.now < terms.closes_at, "closes_at must be in the future")
-    error.check(
-      texts.is_good_title(terms.title),
-      "the title can't be all white space, or have a control character",
-    )
-    error.check(
-      terms.site.plots.all(plot => texts.is_good_plot_name(plot.name)),
-      "a plot's name can't begin or end with white space, or have a control character",
-    )
+    texts.check_new(terms)
 
     (id, auction) = (tx.new_id(), Auction { terms })
     state.auctions.insert(id, auction)
     Created(describe(id, auction, tx.now)).respond()
   })
 }
-
-type NewReason = Reason
-  where texts.is_good_reason(it), "must have more than white space and control characters"
 
 data CancelRequest is Json { reason: NewReason }
 

@@ -1,5 +1,6 @@
 // What a developer can take on.
-import ./wind { PlotName, max_plots }
+import ./texts { PlotName }
+import ./wind { max_plots }
 
 pub type PlotCount = Int where 1 <= it <= max_plots
 

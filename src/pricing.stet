@@ -2,7 +2,8 @@
 import json { Json }
 import ./conditions { Conditions }
 import ./terms { Amount, Money, Terms }
-import ./wind { Percent, Percentage, Plot, PlotName, Site, max_plots }
+import ./texts { PlotName }
+import ./wind { Percent, Percentage, Plot, Site, max_plots }
 
 pub data Offer {
   plot: PlotName,

@@ -1,7 +1,8 @@
 // Sample data that the tests share.
 import ./pricing { Offer }
 import ./terms { Money, Terms }
-import ./wind { Percent, Plot, PlotName, Rose, Site, Wake }
+import ./texts { PlotName }
+import ./wind { Percent, Plot, Rose, Site, Wake }
 
 // In this west wind, a farm takes 12% from the next plot, and 4% from the one after.
 pub fn row_of_three() -> Site {

@@ -1,7 +1,7 @@
 // An auction's stages, and who may move it between them and when. The store tests every change
 // against this. The moves are made by src/closing.stet, and by the route that cancels.
 import ./pricing { Award }
-import ./state { Reason }
+import ./texts { Reason }
 
 pub data Cancellation { reason: Reason, cancelled_at: Moment }
 

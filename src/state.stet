@@ -14,9 +14,6 @@ import ./texts
 // The role of the agency's accounts. Everyone who signs up is a developer, with role 0.
 pub const agency_role = 1
 
-pub type Reason = Text
-  where 1 <= it.size <= 500 and not it.is_blank(), "must be 1 to 500 bytes, and not all white space"
-
 pub data Auction { terms: Terms, stage: Stage = :open }
 
 pub fn Auction.is_open(self, now: Moment) -> Bool { @stage is :open and now < @terms.closes_at }

@@ -2,6 +2,7 @@
 // would notice if a rule were weakened or removed.
 import ./pricing { Award, Offer }
 import ./samples { offer, sample_terms }
+import ./texts { Reason }
 import ./wind { Plot }
 
 // Returns whether the rules let this user make this edit. The sample auction closes after an hour.

@@ -1,5 +1,6 @@
 // What the agency publishes before anyone bids.
 import json { Json }
+import ./texts { Title }
 import ./wind { Percentage, Site }
 
 // This bounds the work of closing an auction.
@@ -8,7 +9,6 @@ pub const max_bidders = 100
 pub type Amount = Decimal(2)
 pub type Money = Amount where 0 <= it <= 1_000_000_000_000
 
-pub type Title = Text where 1 <= it.size <= 200
 pub type Step = Percentage where 0 < it <= 100
 pub type PlotLimit = Int where it >= 1
 

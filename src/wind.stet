@@ -1,5 +1,6 @@
 // The map of plots, and how much wind a farm on one plot takes from another.
 import json { Json }
+import ./texts { PlotName }
 
 pub type Percentage = Decimal(2)
 pub type Percent = Percentage where 0 <= it <= 100
@@ -11,7 +12,6 @@ const max_meters = 10_000_000  // Enough for UTM coordinates.
 
 pub type Coordinate = Int where -max_meters <= it <= max_meters
 pub type Reach = Int where 1 <= it <= max_meters
-pub type PlotName = Text where 1 <= it.size <= 80
 
 // The position is that of the plot's center, in meters from any fixed point.
 pub data Plot { name: PlotName, east: Coordinate, north: Coordinate }
