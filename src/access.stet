@@ -9,7 +9,7 @@ import ./terms { Terms }
 
 // Fails unless the caller may change their bid in this auction now.
 pub fn auction_to_bid_in(state: State, tx: Tx, id: Str) -> Auction {
-  auction = state.open_auction(id, tx.now)
+  auction = state.still_open_auction(id, tx.now)
   if not state.bidders.has((id, tx.user_id)) {
     fail error.forbidden("the agency hasn't admitted you to this auction", code: "not_admitted")
   }
@@ -25,7 +25,7 @@ pub fn own_bid(state: State, caller: SignedIn<Text>, id: Str) -> SealedBid? {
 }
 
 // Returns a closed auction's terms, and all of its bids in the order that they were sealed.
-pub fn open_bids(state: State, id: Str) -> (Terms, List<Bid>) {
+pub fn unseal_bids(state: State, id: Str) -> (Terms, List<Bid>) {
   claim state.auctions.row(id) is some(closed) and closed.stage is :closed | :awarded(_)
   claim state.auctions.row(id)?.terms == result.0
   claim any keys: List<BidKey> {

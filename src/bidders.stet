@@ -14,7 +14,7 @@ pub fn add_routes(edit router: http.Router<Text>) {
 
 fn admit(agency: Staff<Text>, request: Request, id: Str, name: Str) -> Response {
   database.write(request, agency, (state, tx) => {
-    _ = state.open_auction(id, tx.now)
+    _ = state.still_open_auction(id, tx.now)
 
     // `by_name` would miss a name with an @, which it takes for an unconfirmed email address. No
     // name is confirmed here, so the agency has to know whose account it's admitting.

@@ -75,7 +75,7 @@ type Search = finished(Decision) | skipped
 // Returns none if the auction has been cancelled, since its bids then stay sealed.
 fn bids_to_decide(state: State, id: Str) -> (Terms, List<Bid>)? {
   if state.known_auction(id).stage is :cancelled(_) { return none }
-  access.open_bids(state, id)
+  access.unseal_bids(state, id)
 }
 
 fn decide(job: jobs.Job<Text>) -> Search {
@@ -90,7 +90,7 @@ fn publish(edit state: State, edit _tx: Tx, id: Text, search: Search) {
   match (auction.stage, search) {
     (:cancelled(_), _) => {}  // It was cancelled before or during the search.
     (:closed, :finished(decision)) => {
-      (terms, bids) = access.open_bids(state, id)
+      (terms, bids) = access.unseal_bids(state, id)
       if terms != decision.terms or bids != decision.bids {
         panic("closing fixes the terms and bids")
       }

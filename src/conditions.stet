@@ -1,15 +1,15 @@
 // What a developer can take on.
 import ./texts { PlotName }
-import ./wind { max_plots }
+import ./wind { max_map_size }
 
-pub type PlotCount = Int where 1 <= it <= max_plots
+pub type PlotCount = Int where 1 <= it <= max_map_size
 
 // Plots of which the developer wins at most one.
-pub type Group = List<PlotName> where 2 <= it.size <= max_plots, "must name 2 to 16 plots"
+pub type Group = List<PlotName> where 2 <= it.size <= max_map_size, "must name 2 to 16 plots"
 
 // A bid has too few offers for more groups than this. Testing that first keeps a long list cheap.
 pub type Groups = List<Group>
-  where it.size <= max_plots / 2 and name_each_plot_once(it),
+  where it.size <= max_map_size / 2 and name_each_plot_once(it),
     "must be at most 8 groups, with no plot named twice"
 
 fn name_each_plot_once(groups: [Group]) -> Bool {

@@ -11,7 +11,7 @@ import ./fairness {
 }
 import ./pricing { Award, Bid, Offer, steps_lost, whole_steps }
 import ./terms { Terms, max_bidders }
-import ./wind { Plot, max_plots }
+import ./wind { Plot, max_map_size }
 
 // Returns the awards that raise the most, in the map's order. `bids` are in the order that they
 // were sealed. Of two outcomes that raise the same, the first plot where they differ decides: an
@@ -78,7 +78,7 @@ fn limit_of(terms: Terms, bid: Bid) -> Int {
   min(terms.plot_limit, bid.conditions.max_plots else terms.plot_limit)
 }
 
-type Position = Int where 0 <= it < max_plots
+type Position = Int where 0 <= it < max_map_size
 
 // A plot, its position in the map's list, and each bidder's offer and group for it.
 data Lot { plot: Plot, position: Position, offers: List<Offer?>, groups: List<Int> }
@@ -133,7 +133,7 @@ fn Lot.candidates(self, terms: Terms, farms: [Plot]) -> Candidates {
   // An outcome's total precedence has a digit for each plot, with the first plot's leading. That
   // digit is highest for the earliest bid, and 0 if the plot is empty.
   var place_value: i128 = 1
-  for _later in reverse @position + 1..max_plots {
+  for _later in reverse @position + 1..max_map_size {
     invariant place_value == place_value_at(_later - 1)
 
     place_value *= max_bidders + 1

@@ -20,9 +20,9 @@ import ./privacy
 import ./state { State, agency_role, database }
 
 // A sealed bid is only read for its own developer, or to decide and check its auction's awards.
-claim never uses private_rows.read_as except [access.own_bid, access.open_bids]
+claim never uses private_rows.read_as except [access.own_bid, access.unseal_bids]
 claim never uses private_rows.Private.read_for_index
-claim never uses access.open_bids except [closing.decide, closing.publish, State.rules]
+claim never uses access.unseal_bids except [closing.decide, closing.publish, State.rules]
 
 fn add_routes(edit router: http.Router<Text>) {
   accounts.add_routes(edit router)

@@ -3,7 +3,7 @@ import json { Json }
 import ./conditions { Conditions }
 import ./terms { Amount, Money, Terms }
 import ./texts { PlotName }
-import ./wind { Percent, Percentage, Plot, Site, max_plots }
+import ./wind { Percent, Percentage, Plot, Site, max_map_size }
 
 pub data Offer {
   plot: PlotName,
@@ -24,7 +24,7 @@ pub fn Offer.quote(self) -> Quote {
 pub fn Offer.can_bear(self, lost: Percent) -> Bool { lost <= (@max_lost_percent else 100) }
 
 pub type Offers = List<Offer>
-  where 1 <= it.size <= max_plots and it.all(a => it.count(b => a.plot == b.plot) == 1),
+  where 1 <= it.size <= max_map_size and it.all(a => it.count(b => a.plot == b.plot) == 1),
     "must be 1 to 16 offers, each for a different plot"
 
 pub data Bid { developer: Text, offers: Offers, conditions: Conditions = Conditions {} }

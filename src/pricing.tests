@@ -39,7 +39,7 @@ const punctuation = ascii_set("(%);.")
 // This reads only the sentence, as a winner would, and none of the award's fields.
 test "a winner can follow each figure of its explanation from those before it" (seed: u32) {
   var rng = random.new(seed), terms = sample_terms()
-  terms.site.plots = List.filled_by(2 + rng.below(max_plots - 1), at => {
+  terms.site.plots = List.filled_by(2 + rng.below(max_map_size - 1), at => {
     Plot { name: "p{at}", east: at * 500, north: 0 }
   })
 

@@ -80,7 +80,7 @@ pub fn State.uncancelled_auction(self, id: Str) -> Auction {
 }
 
 // The same, but it also fails with 409 if the auction has closed.
-pub fn State.open_auction(self, id: Str, now: Moment) -> Auction {
+pub fn State.still_open_auction(self, id: Str, now: Moment) -> Auction {
   auction = @uncancelled_auction(id)
   if not auction.is_open(now) {
     fail error.conflict("this auction has closed", code: "closed")
@@ -177,7 +177,7 @@ fn adds_good_reasons(before: State, after: State) -> Bool {
 fn adds_fair_awards(before: State, after: State) -> Bool {
   after.auctions.all_changes(before.auctions, (id, earlier, later) => {
     (some(:closed), some(:awarded(awards))) = (earlier?.stage, later?.stage) else return true
-    (terms, bids) = access.open_bids(before, id)
+    (terms, bids) = access.unseal_bids(before, id)
     are_fair(terms, bids, awards)
   })
 }
@@ -187,7 +187,7 @@ spec fn adds_right_awards(before: State, after: State) -> Bool {
   every id: Text {
     if before.auctions.row(id)?.stage is some(:closed)
         and after.auctions.row(id)?.stage is some(:awarded(awards)) {
-      if access.open_bids(before, id) returns (terms, bids) { are_right(terms, bids, awards) }
+      if access.unseal_bids(before, id) returns (terms, bids) { are_right(terms, bids, awards) }
     }
   }
 }

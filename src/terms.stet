@@ -6,6 +6,8 @@ import ./wind { Percentage, Site }
 // This bounds the work of closing an auction.
 pub const max_bidders = 100
 
+// An `Amount` has no bounds, and is for arithmetic. `Money` is one that can be offered or asked
+// for.
 pub type Amount = Decimal(2)
 pub type Money = Amount where 0 <= it <= 1_000_000_000_000
 

@@ -2,11 +2,13 @@
 import json { Json }
 import ./texts { PlotName }
 
+// A `Percentage` has no bounds, and is for arithmetic, since losses can add up to over 100. A
+// `Percent` is one that's known to be from 0 to 100.
 pub type Percentage = Decimal(2)
 pub type Percent = Percentage where 0 <= it <= 100
 
-// Closing compares every layout, so each extra plot would double its work.
-pub const max_plots = 16
+// The most plots on a map. Closing compares every layout, so each extra one would double its work.
+pub const max_map_size = 16
 
 const max_meters = 10_000_000  // Enough for UTM coordinates.
 
@@ -33,7 +35,7 @@ pub data Rose {
 pub data Wake { loss_percent: Percent, reach: Reach }
 
 pub type Plots = List<Plot>
-  where 1 <= it.size <= max_plots and are_distinct(it),
+  where 1 <= it.size <= max_map_size and are_distinct(it),
     "must be 1 to 16 plots, each with its own name and position"
 
 pub data Site { plots: Plots, wind_from: Rose, wake: Wake }

@@ -7,7 +7,7 @@ import tasks
 import web
 import ../src/pricing { Offer }
 import ../src/terms { Amount, Money, Terms, max_bidders }
-import ../src/wind { Plot, Rose, Site, Wake, max_plots }
+import ../src/wind { Plot, Rose, Site, Wake, max_map_size }
 
 const password = "a long password"
 
@@ -53,7 +53,7 @@ fn client_for(name: Str, route: Url) -> web.Client {
 // A square map, in which every farm takes wind from every other plot.
 fn square_terms(closes_at: Moment) -> Terms {
   site = Site {
-    plots: List.filled_by(max_plots, at => Plot {
+    plots: List.filled_by(max_map_size, at => Plot {
       name: "{at}".pad_start(80, '0'),
       east: at % 4 * 1_000,
       north: at / 4 * 1_000,
@@ -95,7 +95,7 @@ fn conditional_bid(firm: Int, plots: [Plot]) -> NewBid {
 // after.
 fn rows_terms(closes_at: Moment) -> Terms {
   site = Site {
-    plots: List.filled_by(max_plots, at => Plot {
+    plots: List.filled_by(max_map_size, at => Plot {
       name: "{["A", "B", "C", "D"][at / 4]}{at % 4 + 1}",
       east: at % 4 * 1_000,
       north: at / 4 * 10_000,
@@ -171,7 +171,7 @@ fn wait_for_awards(agency: web.Client, id: Str, terms: Terms, limit: Duration = 
 }
 
 fn check_square(awards: [Award], winner_at: fn(Int) -> Int) {
-  if awards.size != max_plots { panic("a plot is empty") }
+  if awards.size != max_map_size { panic("a plot is empty") }
   for at, award in awards {
     if award.developer != "firm{winner_at(at)}" { panic("a winner is wrong") }
     if award.price != award.bid - Amount(1_000) * award.steps { panic("a price is wrong") }
@@ -188,13 +188,13 @@ fn main() {
   rows_id = take_bids(agency, firms, rows, rows_bid)
 
   // This closes later, so that it doesn't wait for the others to be decided.
-  conditional = Terms { ..square_terms(Clock.now() + 20s), plot_limit: max_plots }
+  conditional = Terms { ..square_terms(Clock.now() + 20s), plot_limit: max_map_size }
   conditional_id = take_bids(agency, firms, conditional, conditional_bid)
 
   _ = exec.stop(server, :kill, 0s)
   server = start()
 
-  check_square(wait_for_awards(agency, square_id, square), at => max_bidders - max_plots + at)
+  check_square(wait_for_awards(agency, square_id, square), at => max_bidders - max_map_size + at)
 
   won = wait_for_awards(agency, rows_id, rows)
     .map(award => "{award.plot} {award.developer} {award.price}")

@@ -24,17 +24,17 @@ proof fn layout_picks_farms(layout: Size, lots: [Frozen<Lot>], plots: [Plot], fa
 }
 
 proof fn layout_is_in_map_order(layout: Size, lots: [Frozen<Lot>], plots: [Plot]) {
-  require are_lots_of(lots, plots), are_apart(lots), lots.size <= max_plots
+  require are_lots_of(lots, plots), are_apart(lots), lots.size <= max_map_size
   claim are_in_map_order(farms_in(layout, lots), plots)
 
   layout_picks_farms(layout, lots, plots, farms_in(layout, lots))
 }
 
 spec fn place_value_at(position: Int) -> Int {
-  decreases max_plots - position
+  decreases max_map_size - position
   claim result >= 1
 
-  if position >= max_plots - 1 { 1 } else { (max_bidders + 1) * place_value_at(position + 1) }
+  if position >= max_map_size - 1 { 1 } else { (max_bidders + 1) * place_value_at(position + 1) }
 }
 
 // What this bidder would pay among these farms, in hundredths.

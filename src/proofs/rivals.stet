@@ -30,13 +30,13 @@ spec fn are_awards_of(
 // Fair awards have a layout.
 
 proof fn doubling_moves_farms(layout: Size, first: Size) {
-  require layout < 1 << max_plots, first <= 1
+  require layout < 1 << max_map_size, first <= 1
   claim has_farm(2 * layout + first, 0) == (first == 1)
-  claim every at in 1..max_plots { has_farm(2 * layout + first, at) == has_farm(layout, at - 1) }
+  claim every at in 1..max_map_size { has_farm(2 * layout + first, at) == has_farm(layout, at - 1) }
 }
 
 spec fn layout_of(farms: [Plot], plots: [Plot]) -> Int {
-  require plots.size <= max_plots
+  require plots.size <= max_map_size
   claim 0 <= result < 1 << plots.size
   claim every at, plot in plots { has_farm(result, at) == farms.has(plot) }
 
@@ -146,7 +146,7 @@ proof fn worth_from_awards(
 }
 
 proof fn later_digits_count_less(lots: [Frozen<Lot>], bids: [Bid], awards: [Award], from: Int) {
-  require 0 <= from <= lots.size <= max_plots, bids.size <= max_bidders
+  require 0 <= from <= lots.size <= max_map_size, bids.size <= max_bidders
   require every at, lot in lots { lot.position == at }
   decreases lots.size - from
   claim 0 <= precedence_of(lots[from..], bids, awards) < place_value_at(from - 1)
@@ -162,7 +162,7 @@ proof fn first_difference_decides(
   from: Int,
   first: Int,
 ) {
-  require 0 <= from <= first < lots.size <= max_plots, bids.size <= max_bidders
+  require 0 <= from <= first < lots.size <= max_map_size, bids.size <= max_bidders
   require every at, lot in lots { lot.position == at }
   require every at in 0..first {
     rank_at(lots[at].plot, bids, earlier) == rank_at(lots[at].plot, bids, later)
