@@ -23,6 +23,15 @@ data NewBid { offers: Offers, max_plots: PlotCount? = none, one_of: Groups = [] 
 // A null is refused, since dropping a condition could give a developer more than it can take on.
 NewBid is Json { null_is_none = false }
 
+// The bid that's stored under this key is the one that was sent. The patterns list every field, so
+// a new condition won't compile until it's named here.
+spec fn NewBid.is_stored_in(self, state: State, key: access.BidKey) -> Bool {
+  stored = access.sealed_under(state, key) else return false
+  NewBid { offers, max_plots, one_of } = self
+  Conditions { max_plots: stored_max_plots, one_of: stored_one_of } = stored.conditions
+  offers == stored.offers and max_plots == stored_max_plots and one_of == stored_one_of
+}
+
 // This replaces any different bid of the caller's, which loses its place in a tie.
 fn seal(caller: SignedIn<Text>, request: Request, id: Str, new: NewBid) -> Response {
   database.write(request, caller, (state, tx) => {
@@ -45,19 +54,10 @@ fn save_bid(edit state: State, edit tx: Tx, caller: SignedIn<Text>, id: Str, new
       and new.offers.all(offer => auction.terms.site.plots.any(plot => plot.name == offer.plot)))
 
   // Its offers and conditions are saved as they were sent.
-  claim if succeeds {
-    access.sealed_under(state, key) is some(saved)
-      and saved.offers == new.offers
-      and saved.conditions.max_plots == new.max_plots
-      and saved.conditions.one_of == new.one_of
-  }
+  claim if succeeds { new.is_stored_in(state, key) }
 
   // Repeating a standing bid changes no bid, and so no award. Any other bid is sealed anew.
-  spec is_repeat = access.sealed_under(old state, key) is some(standing)
-    and (old state).bids.row(key)?.owner == key.1
-    and standing.offers == new.offers
-    and standing.conditions.max_plots == new.max_plots
-    and standing.conditions.one_of == new.one_of
+  spec is_repeat = new.is_stored_in(old state, key) and (old state).bids.row(key)?.owner == key.1
   claim if is_repeat {
     identical(state, old state)
   } else if succeeds {
