@@ -112,7 +112,7 @@ fn is_quote_of(quote: Quote, offer: Offer) -> Bool {
     == (offer.plot, offer.price, offer.discount_per_step)
 }
 
-fn has_exact_price(award: Award, terms: Terms, farms: [Plot]) -> Bool {
+pub fn has_exact_price(award: Award, terms: Terms, farms: [Plot]) -> Bool {
   award.steps == steps_lost(terms, award.plot, farms)
     and award.price == award.offer.price - award.offer.discount_per_step * award.steps
 }

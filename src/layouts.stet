@@ -6,8 +6,8 @@ import ./assignment {
   Candidate, Candidates, Merit, assign, can_have, group_of, is_allowed, limit_for, total_worth,
 }
 import ./fairness {
-  are_as_good, are_best, are_fair, are_in_map_order, are_right, keeps_conditions, keeps_max_lost,
-  keeps_one_of, rank_at, revenue_of, was_offered,
+  are_as_good, are_best, are_fair, are_in_map_order, are_right, has_exact_price, keeps_conditions,
+  keeps_max_lost, keeps_one_of, rank_at, revenue_of, was_offered,
 }
 import ./pricing { Award, Bid, Offer, steps_lost, whole_steps }
 import ./terms { Terms, max_bidders }
@@ -19,39 +19,36 @@ import ./wind { Plot, max_map_size }
 pub fn decide(terms: Terms, bids: [Bid]) -> List<Award> {
   require bids.size <= max_bidders and has_one_bid_each(bids)
 
+  // Each of these claims is a promise. The last is the whole of it, and the others stand beside it
+  // in their own terms, so that they'd catch a slip in its definition. First are the brief's rules.
+
   // A winner pays exactly its bid, less its stated discounts for the farms actually awarded upwind.
-  claim every award in result { was_offered(award, bids) }
   claim every award in result {
-    award.steps == steps_lost(terms, award.plot, result.map(other => other.plot))
+    was_offered(award, bids)
+      and award.steps == steps_lost(terms, award.plot, result.map(other => other.plot))
       and award.price == award.offer.price - award.offer.discount_per_step * award.steps
   }
 
-  // Each discount is explained by the farms that are awarded.
-  claim every award in result {
-    award.is_explained_by(terms, result.map(other => other.plot))
-  }
-
-  // No plot goes for less than the reserve, and no winner is charged more than it bid.
-  claim every award in result { terms.reserve <= award.price <= award.offer.price }
+  // No plot goes for less than the reserve.
+  claim every award in result { award.price >= terms.reserve }
 
   // No developer receives more plots than the limit.
   claim every bid in bids {
     result.count(award => award.developer == bid.developer) <= terms.plot_limit
   }
 
-  // No developer is awarded plots that break a condition of its bid.
-  claim every bid in bids { keeps_conditions(terms, bid, result) }
+  // `are_right` doesn't say these outright. No winner is charged more than it bid, and only plots
+  // on the map are awarded, none of them twice.
+  claim every award in result {
+    award.price <= award.offer.price and terms.site.plots.has(award.plot)
+  }
 
-  // Only plots on the map are awarded, and none of them twice.
-  claim every award in result { terms.site.plots.has(award.plot) }
   claim every i in 0..result.size {
     every j in 0..i { result[i].plot.name != result[j].plot.name }
   }
 
-  // No other awards that keep those rules raise more, or would win a tie.
-  claim are_best(terms, bids, result)
-
-  // This is what the store asks of them.
+  // This is what the store asks for: the awards keep every rule and condition, no others are
+  // better, and each discount is explained.
   claim are_right(terms, bids, result)
 
   lots = List.filled_by(
@@ -62,7 +59,6 @@ pub fn decide(terms: Terms, bids: [Bid]) -> List<Award> {
   best = best_outcome(terms, limits, lots)
   proof layout_is_in_map_order(best.layout, lots, terms.site.plots)
   awards = award_layout(terms, bids, lots_in(best.layout, lots), best.winners)
-  proof winners_keep_conditions(terms, bids, chosen(best.layout, lots), best.winners, awards)
   proof best_outcome_beats_rivals(terms, bids, lots, best, awards)
   awards
 }
@@ -230,28 +226,25 @@ fn outcome_of(terms: Terms, limits: [Int], all_lots: [Frozen<Lot>], layout: Size
 }
 
 fn award_layout(terms: Terms, bids: [Bid], lots: [Frozen<Lot>], winners: [Size]) -> List<Award> {
+  spec layout_farms = lots.map(lot => lot.plot)
+
   proved require has_one_bid_each(bids) and every lot in lots { lot.has_offers_from(bids) }
+  proved require are_apart(lots) and are_in_map_order(layout_farms, terms.site.plots)
   proved require can_win(terms, limits_of(terms, bids), lots, winners)
+
+  // These only help to prove the claims on `decide`, which goes on to show that no awards are
+  // better.
   claim are_awards_of(result, terms, bids, lots, winners)
-  claim result.map(award => award.plot) == lots.map(lot => lot.plot)
-  claim every award in result { was_offered(award, bids) }
-  claim every award in result {
-    award.steps == steps_lost(terms, award.plot, result.map(other => other.plot))
-      and award.price == award.offer.price - award.offer.discount_per_step * award.steps
-  }
-
-  claim every award in result {
-    award.is_explained_by(terms, result.map(other => other.plot))
-  }
-
-  claim every award in result { terms.reserve <= award.price <= award.offer.price }
-  claim every bid in bids {
-    result.count(award => award.developer == bid.developer) <= terms.plot_limit
-  }
+  claim result.map(award => award.plot) == layout_farms
+  claim are_fair(terms, bids, result)
+  claim result.all(award => award.is_explained_by(terms, layout_farms))
 
   farms = lots.map(lot => lot.plot)
-  List.filled_by(lots.size, at => {
+  awards = List.filled_by(lots.size, at => {
     offer = lots[at].offers[winners[at]] else panic("a winner has made an offer")
     Award(terms, farms, lots[at].plot, bids[winners[at]].developer, offer)
   })
+
+  proof winners_get_fair_awards(terms, bids, lots, winners, awards)
+  awards
 }

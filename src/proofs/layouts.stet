@@ -96,3 +96,28 @@ spec fn beats_layout(
     }
   }
 }
+
+proof fn winners_get_fair_awards(
+  terms: Terms,
+  bids: [Bid],
+  lots: [Frozen<Lot>],
+  winners: [Size],
+  awards: [Award],
+) {
+  spec farms = lots.map(lot => lot.plot)
+
+  require are_won_by(awards, terms, bids, lots, winners)
+  require can_win(terms, limits_of(terms, bids), lots, winners)
+  require awards.map(award => award.plot) == farms, are_in_map_order(farms, terms.site.plots)
+  require awards.all(award => was_offered(award, bids) and has_exact_price(award, terms, farms))
+
+  claim are_fair(terms, bids, awards)
+
+  winners_keep_conditions(terms, bids, lots, winners, awards)
+  prove every at, award in awards {
+    award.price >= terms.reserve
+      and awards.count(other => other.developer == award.developer) <= terms.plot_limit
+  } by {
+    conditions_agree(terms, bids, lots, winners, awards, winners[at])
+  }
+}
